@@ -2,6 +2,13 @@
 // decimals the shares wouldn't add up, and a pool would depend on the order of its sources.
 
 import big { Integer }
+import decimal
+import system
+import type_parts { Nothing }
+
+// Without a limit, text as short as "1e99999999999" would fill the memory. Every float is within
+// it.
+const max_exponent = 5_000
 
 // A fraction is kept in its lowest terms, so `==` compares values.
 pub type Fraction { pub readonly numerator: Integer, pub readonly denominator: Integer }
@@ -82,4 +89,73 @@ pub fn Fraction.min(self, other: Fraction) -> Fraction {
 
 pub fn Fraction.max(self, other: Fraction) -> Fraction {
   if @is_at_most(other) { other } else { self }
+}
+
+// Reads text such as "12", "-0.25", "1.5e-3" or "100/3", exactly. Returns none for anything else,
+// or for an exponent beyond 5,000 either way.
+pub fn Fraction.read(text: Str) -> Fraction? {
+  (before, after) = text.cut('/')
+  below = after else return read_decimal(text)
+  denominator = try read_integer(below)
+  if denominator.is_zero() { return none }
+  Fraction.of_integers(try read_integer(before), denominator)
+}
+
+fn read_integer(text: Str) -> Integer? { Integer.parse_decimal(text, system.no_limit) }
+
+fn read_decimal(text: Str) -> Fraction? {
+  written = try decimal.split(text)
+  if written.exponent.abs() > max_exponent { return none }
+  digits = try read_integer(written.digits())
+  signed = if written.is_negative { digits.neg() } else { digits }
+  Fraction.of_integers(
+    signed.mul(power_of_ten(max(written.scale(), 0))),
+    power_of_ten(max(-written.scale(), 0)),
+  )
+}
+
+fn power_of_ten(exponent: Size) -> Integer { Integer.from_int(10).pow(exponent) }
+
+// Returns the decimal that the float prints as, so 0.1 is 1/10. Its binary value is slightly off
+// that, which could put a false bend in a straight line. Returns none for an infinity or NaN.
+pub fn Fraction.from_float(number: F64) -> Fraction? { read_decimal("{number}") }
+
+// Returns the nearest float, or none if the fraction is too large for one.
+pub fn Fraction.to_float(self) -> F64? { @numerator.divide_to_float(@denominator) }
+
+// Rounds to this many decimal places, with a tie going to the even digit.
+pub fn Fraction.to_fixed(self, places: Size) -> Text {
+  scaled = @numerator.mul(power_of_ten(places)).div_rounded(@denominator, :half_even)
+    else panic("a denominator isn't 0")
+  sign = if scaled.negative { "-" } else { "" }
+  digits = scaled.magnitude.decimal().pad_start(places + 1, '0')
+  if places == 0 { return "{sign}{digits}" }
+  point = digits.size - places
+  "{sign}{digits[..point]}.{digits[point..]}"
+}
+
+// A fraction prints exactly: as a decimal if it has one that ends, and otherwise as in "100/3".
+pub Fraction is Shown, FromText {
+  fn text(self) -> Text {
+    // A denominator has fewer factors of 2 or 5 than it has bits.
+    places = @denominator.magnitude.bit_length()
+    ends = power_of_ten(places).div_rem_floor(@denominator) is some(division)
+      and division.remainder.is_zero()
+    if not ends { return "{@numerator}/{@denominator}" }
+
+    var digits = @to_fixed(places)
+    while digits.ends_with("0") { _ = digits.pop() }
+    digits.trim_suffix(".")
+  }
+
+  fn read(text: Str) -> Fraction? { Fraction.read(text) }
+}
+
+// Where a Fraction is expected, a literal such as "0.25" is one. A bad one stops the build.
+pub Fraction is FromLiteral<()> {
+  fn plan(pieces: [Str], _known: [Nothing?]) -> Fraction fails Refused {
+    Fraction.read(pieces[0]) else fail Refused { message: "write a number such as 2.5 or 100/3" }
+  }
+
+  fn fill(plan: Fraction, .._holes: ()) -> Fraction { plan }
 }

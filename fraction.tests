@@ -30,3 +30,51 @@ test "fractions are ordered as their floats are" (a: i16, b: Denominator, c: i16
   expect (left.min(right), left.max(right)) == if is_less { (left, right) } else { (right, left) }
   expect left.is_negative() == (F64(a) / F64(b) < 0.0) and left.is_zero() == (a == 0)
 }
+
+test "decimals and ratios are read exactly" {
+  expect Fraction.read("12") == Fraction(12)
+  expect Fraction.read("-0.25") == Fraction(-1, 4)
+  expect Fraction.read("1.5e-3") == Fraction(3, 2000)
+  expect Fraction.read("1.5e3") == Fraction(1500)
+  expect Fraction.read("-100/6") == Fraction(-50, 3)
+  expect Fraction.read("-0") == Fraction(0)
+}
+
+test "other text isn't read" {
+  expect Fraction.read(each("", ".", "1/0", "1/", "/2", "1/2/3", "0.5/2", " 1", "1,000", "inf"))
+    is none
+}
+
+test "an exponent is limited, and written digits aren't" {
+  expect Fraction.read("1e5000") == Fraction.read("1" + "0".repeat(5000))
+  expect Fraction.read(each("1e5000", "1e-5000")) is not none
+  expect Fraction.read(each("1e5001", "1e-5001", "1e99999999999999999999")) is none
+}
+
+test "a literal is a fraction" { expect Fraction(1).add("0.5").mul("2/3") == Fraction(1) }
+
+test "a fraction prints as a decimal if that's exact" {
+  expect "{Fraction(0)} {Fraction(100)} {Fraction(-1, 8)} {Fraction(-100, 3)}"
+    == "0 100 -0.125 -100/3"
+}
+
+test "what's printed reads back" (top: Int, bottom: Denominator) {
+  expect Fraction.read("{Fraction(top, bottom)}") == Fraction(top, bottom)
+}
+
+test "rounding goes to the nearest, and a tie to the even digit" {
+  expect Fraction(200, 3).to_fixed(2) == "66.67"
+  expect Fraction(-1, 8).to_fixed(2) == "-0.12"
+  expect Fraction(7, 2).to_fixed(0) == "4"
+  expect Fraction(-1, 1000).to_fixed(2) == "0.00"
+}
+
+test "a float stands for the decimal that it prints as" {
+  expect Fraction.from_float(0.1) == Fraction(1, 10)
+  expect Fraction.from_float(each(F64.infinity(), 0.0 / 0.0)) is none
+  expect Fraction.read("1e400")?.to_float() is none
+}
+
+test "a finite float comes back the same" (number: F64) {
+  if number.is_finite() { expect Fraction.from_float(number)?.to_float() == number }
+}
