@@ -3,6 +3,12 @@
 
 pub module
 
+import ./curve
 import ./fraction
+import ./piece
 
 pub type Fraction = fraction.Fraction
+pub type Piece = piece.Piece
+pub type Curve = curve.Curve
+pub type Range = curve.Range
+pub type Refusal = curve.Refusal

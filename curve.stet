@@ -1,0 +1,101 @@
+// Convex cost curves: what each amount in a range costs, where no unit is cheaper than the one
+// before.
+
+import ./fraction { Fraction }
+import ./piece { Piece }
+
+// The amounts from `low` to `high`, with both ends included.
+pub data Range { low: Fraction, high: Fraction }
+
+pub fn Range.has(self, amount: Fraction) -> Bool {
+  @low.is_at_most(amount) and amount.is_at_most(@high)
+}
+
+// Why a description isn't a convex curve. A case holds the amount at which it first goes wrong.
+pub type Refusal =
+  | empty
+  | gap_or_overlap(Fraction)
+  | out_of_order(Fraction)
+  | cost_jumps(Fraction)
+  | slope_falls(Fraction)
+
+Refusal is Shown {
+  fn text(self) -> Text {
+    match self {
+      :empty => "a curve needs at least one piece or point"
+      :gap_or_overlap(amount) => "a piece ends at {amount}, but the next doesn't start there"
+      :out_of_order(amount) => "the amounts don't rise after {amount}"
+      :cost_jumps(amount) => "the cost jumps at {amount}"
+      :slope_falls(amount) => "the slope falls at {amount}"
+    }
+  }
+}
+
+// A curve has only one list of pieces, however it was described, so `==` compares costs: neighbors
+// never have the same formula, and a curve of just one amount has a constant one.
+pub type Curve { pub readonly pieces: List<Piece> } where pieces.size > 0
+
+Curve is Equal
+
+// Each piece has to start at the amount and the cost at which the one before it ends. A piece may
+// end where it starts only if it's the whole curve.
+pub fn Curve.new(pieces: [Piece]) -> Curve fails Refusal {
+  if pieces.is_empty() { fail :empty }
+  if pieces is [only] and only.start.compare(only.end) == 0 {
+    return Curve.fixed(only.start, only.cost_at(only.start))
+  }
+
+  for index, piece in pieces {
+    if index > 0 { check_join(pieces[index - 1], piece) }
+    if piece.end.is_at_most(piece.start) { fail :out_of_order(piece.start) }
+    if piece.quadratic.is_negative() { fail :slope_falls(piece.start) }
+  }
+
+  Curve { pieces: merge_neighbors(pieces) }
+}
+
+// The curve of a source that always takes exactly this amount.
+pub fn Curve.fixed(amount: Fraction, cost: Fraction) -> Curve {
+  Curve { pieces: [Piece { start: amount, end: amount, constant: cost }] }
+}
+
+fn check_join(before: Piece, after: Piece) fails Refusal {
+  join = before.end
+  if after.start.compare(join) != 0 { fail :gap_or_overlap(join) }
+  if after.cost_at(join).compare(before.cost_at(join)) != 0 { fail :cost_jumps(join) }
+  if after.slope_at(join).is_less_than(before.slope_at(join)) { fail :slope_falls(join) }
+}
+
+fn merge_neighbors(pieces: [Piece]) -> List<Piece> {
+  var merged = List<Piece>()
+  for piece in pieces {
+    if merged.size > 0 and merged[merged.size - 1].has_formula_of(piece) {
+      merged[merged.size - 1].end = piece.end
+    } else {
+      merged.push(piece)
+    }
+  }
+
+  merged
+}
+
+// Returns the amounts that the curve allows.
+pub fn Curve.range(self) -> Range {
+  Range { low: @pieces[0].start, high: @pieces[@pieces.size - 1].end }
+}
+
+// Returns what this amount costs in all, or none if it's out of range.
+pub fn Curve.cost_at(self, amount: Fraction) -> Fraction? {
+  @pieces[try @find_piece(amount)].cost_at(amount)
+}
+
+// Returns the marginal cost at this amount, or none if it's out of range. At a corner, that's the
+// slope before it. A curve of just one amount counts as level.
+pub fn Curve.slope_at(self, amount: Fraction) -> Fraction? {
+  @pieces[try @find_piece(amount)].slope_at(amount)
+}
+
+fn Curve.find_piece(self, amount: Fraction) -> Int? {
+  if not @range().has(amount) { return none }
+  @pieces.partition_point(piece => piece.end.is_less_than(amount))
+}

@@ -1,0 +1,80 @@
+// It costs 2 a unit up to 10, and then its slope steps up to 3 and climbs to 5.
+fn generator() -> Curve {
+  Curve([
+    Piece { start: "0", end: "10", constant: "5", linear: "2" },
+    Piece { start: "10", end: "20", constant: "5", linear: "1", quadratic: "0.1" },
+  ])
+}
+
+fn ramp(start: Fraction, end: Fraction) -> Piece { Piece { start, end, linear: "2" } }
+
+fn refusal_of(pieces: [Piece]) -> Refusal? {
+  _ = Curve(pieces) catch refusal { return refusal }
+  none
+}
+
+test "a curve costs what its pieces say" {
+  curve = generator()
+  expect curve.range() == Range { low: "0", high: "20" }
+  expect curve.cost_at("0") == Fraction(5) and curve.cost_at("10") == Fraction(25)
+  expect curve.cost_at("15") == Fraction(85, 2) and curve.cost_at("20") == Fraction(65)
+}
+
+test "the slope at a corner is the one before it" {
+  curve = generator()
+  expect curve.slope_at("0") == Fraction(2) and curve.slope_at("10") == Fraction(2)
+  expect curve.slope_at("15") == Fraction(4) and curve.slope_at("20") == Fraction(5)
+}
+
+test "an amount that's out of range has no cost or slope" {
+  amount = each(Fraction(-1, 1000), Fraction(20_001, 1000))
+  expect generator().cost_at(amount) is none and generator().slope_at(amount) is none
+}
+
+test "a slope that falls at a corner is refused there, however slightly it falls" {
+  cheaper = Piece { start: "10", end: "20", constant: "1e-29", linear: Fraction(2).sub("1e-30") }
+  expect refusal_of([ramp("0", "10"), cheaper]) == :slope_falls("10")
+}
+
+test "the slope before a corner is the one that a quadratic piece ends with" {
+  square = Piece { start: "0", end: "2", quadratic: "1" }
+  expect refusal_of([square, ramp("2", "3")]) == :slope_falls("2")
+}
+
+test "a piece that bends down is refused at its start" {
+  bent = Piece { start: "1", end: "2", constant: "-7", linear: "10", quadratic: "-1" }
+  expect refusal_of([ramp("0", "1"), bent]) == :slope_falls("1")
+  expect refusal_of([bent]) == :slope_falls("1")
+}
+
+test "pieces have to join" {
+  expect Curve([]) fails :empty
+  expect refusal_of([ramp("0", "5"), ramp(Fraction(each(4, 6)), "9")]) == :gap_or_overlap("5")
+  expect refusal_of([ramp("5", "9"), ramp("0", "5")]) == :gap_or_overlap("9")
+
+  shifted = Piece { ..ramp("5", "9"), constant: Fraction(each(-1, 1)) }
+  expect refusal_of([ramp("0", "5"), shifted]) == :cost_jumps("5")
+}
+
+test "a piece has to end after it starts" {
+  expect refusal_of([ramp("5", "4")]) == :out_of_order("5")
+  expect refusal_of([ramp("0", "5"), ramp("5", "5")]) == :out_of_order("5")
+}
+
+test "the first of several faults is the one that's reported" {
+  bent = Piece { start: "0", end: "1", quadratic: "-1" }
+  expect refusal_of([bent, ramp("7", "3")]) == :slope_falls("0")
+}
+
+test "curves with the same costs are equal, however they were described" {
+  expect Curve([ramp("0", "1"), ramp("1", "4"), ramp("4", "9")]) == Curve([ramp("0", "9")])
+  expect Curve([Piece { ..ramp("3", "3"), quadratic: "-1" }]) == Curve.fixed("3", "-3")
+}
+
+test "a refusal says where the curve went wrong" {
+  expect "{Refusal.slope_falls("12.5")}" == "the slope falls at 12.5"
+  expect "{Refusal.cost_jumps("1/3")}" == "the cost jumps at 1/3"
+  expect "{Refusal.out_of_order("2")}" == "the amounts don't rise after 2"
+  expect "{Refusal.gap_or_overlap("2")}" == "a piece ends at 2, but the next doesn't start there"
+  expect "{Refusal.empty}" == "a curve needs at least one piece or point"
+}
