@@ -11,6 +11,8 @@ pub fn Range.has(self, amount: Fraction) -> Bool {
   @low.is_at_most(amount) and amount.is_at_most(@high)
 }
 
+pub data Point { amount: Fraction, cost: Fraction }
+
 // Why a description isn't a convex curve. A case holds the amount at which it first goes wrong.
 pub type Refusal =
   | empty
@@ -57,6 +59,27 @@ pub fn Curve.new(pieces: [Piece]) -> Curve fails Refusal {
 // The curve of a source that always takes exactly this amount.
 pub fn Curve.fixed(amount: Fraction, cost: Fraction) -> Curve {
   Curve { pieces: [Piece { start: amount, end: amount, constant: cost }] }
+}
+
+// Joins the points, whose amounts have to rise, with straight pieces.
+pub fn Curve.through(points: [Point]) -> Curve fails Refusal {
+  if points is [only] { return Curve.fixed(only.amount, only.cost) }
+
+  var pieces = List<Piece>()
+  for index in 1..points.size {
+    before = points[index - 1]
+    after = points[index]
+    if after.amount.is_at_most(before.amount) {
+      // A slope that has already fallen is the first fault.
+      if not pieces.is_empty() { _ = Curve(pieces) }
+      fail :out_of_order(before.amount)
+    }
+
+    slope = after.cost.sub(before.cost).div(after.amount.sub(before.amount))
+    pieces.push(Piece.of_slopes(before.amount, after.amount, before.cost, slope, slope))
+  }
+
+  Curve(pieces)
 }
 
 fn check_join(before: Piece, after: Piece) fails Refusal {

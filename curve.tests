@@ -1,3 +1,5 @@
+import ./sketch { Sketch, amounts_in }
+
 // It costs 2 a unit up to 10, and then its slope steps up to 3 and climbs to 5.
 fn generator() -> Curve {
   Curve([
@@ -77,4 +79,51 @@ test "a refusal says where the curve went wrong" {
   expect "{Refusal.out_of_order("2")}" == "the amounts don't rise after 2"
   expect "{Refusal.gap_or_overlap("2")}" == "a piece ends at 2, but the next doesn't start there"
   expect "{Refusal.empty}" == "a curve needs at least one piece or point"
+}
+
+fn points(pairs: [(Int, Int)]) -> List<Point> {
+  pairs.map(((amount, cost)) => Point { amount: Fraction(amount), cost: Fraction(cost) })
+}
+
+test "points are joined by straight pieces" {
+  curve = Curve.through(points([(1, 5), (2, 7), (4, 11), (7, 21)]))
+  expect curve.pieces == [
+    Piece { start: "1", end: "4", constant: "3", linear: "2" },
+    Piece { start: "4", end: "7", constant: "-7/3", linear: "10/3" },
+  ]
+
+  expect Curve.through(points([(3, 8)])) == Curve.fixed("3", "8")
+}
+
+test "points are refused at their first fault" {
+  (pairs, expected) = each(
+    (List<(Int, Int)>(), Refusal.empty),
+    ([(0, 0), (2, 6), (3, 8)], :slope_falls("2")),
+    ([(0, 0), (0, 0)], :out_of_order("0")),
+    ([(0, 0), (2, 6), (1, 8)], :out_of_order("2")),
+    ([(0, 0), (2, 6), (3, 8), (1, 9)], :slope_falls("2")),
+  )
+
+  expect Curve.through(points(pairs)) fails refusal and refusal == expected
+}
+
+test "any convex curve is accepted, and costs the area under its slope" (sketch: Sketch) {
+  curve = Curve(sketch.pieces())
+  for amount in amounts_in(curve) { expect curve.cost_at(amount) == sketch.cost_at(amount) }
+}
+
+test "a drop in slope is refused at whichever corner it's at" (sketch: Sketch) {
+  pieces = sketch.pieces()
+  for corner in 1..pieces.size {
+    amount = pieces[corner].start
+    step = pieces[corner].slope_at(amount).sub(pieces[corner - 1].slope_at(amount))
+    tilt = step.add("1e-20")
+    var tilted = copy pieces
+    for edit piece in tilted[corner..] {
+      piece.linear = piece.linear.sub(tilt)
+      piece.constant = piece.constant.add(tilt.mul(amount))
+    }
+
+    expect refusal_of(tilted) == :slope_falls(amount)
+  }
 }

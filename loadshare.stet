@@ -10,5 +10,6 @@ import ./piece
 pub type Fraction = fraction.Fraction
 pub type Piece = piece.Piece
 pub type Curve = curve.Curve
+pub type Point = curve.Point
 pub type Range = curve.Range
 pub type Refusal = curve.Refusal

@@ -12,6 +12,21 @@ pub data Piece {
   quadratic: Fraction = Fraction(0),
 }
 
+// Returns the piece whose slope moves evenly from `start_slope` to `end_slope`.
+internal fn Piece.of_slopes(
+  start: Fraction,
+  end: Fraction,
+  start_cost: Fraction,
+  start_slope: Fraction,
+  end_slope: Fraction,
+) -> Piece {
+  quadratic = end_slope.sub(start_slope).div(end.sub(start).mul(Fraction(2)))
+  bend = quadratic.mul(start)
+  linear = start_slope.sub(bend.mul(Fraction(2)))
+  constant = start_cost.sub(start.mul(start_slope.sub(bend)))
+  Piece { start, end, constant, linear, quadratic }
+}
+
 internal fn Piece.cost_at(self, amount: Fraction) -> Fraction {
   @constant.add(amount.mul(@linear.add(@quadratic.mul(amount))))
 }
