@@ -1,6 +1,8 @@
 // Convex cost curves: what each amount in a range costs, where no unit is cheaper than the one
 // before.
 
+part supply
+
 import ./fraction { Fraction }
 import ./piece { Piece }
 

@@ -1,4 +1,4 @@
-import ./sketch { Sketch, amounts_in }
+import ./tests/sketch { Sketch, amounts_in }
 
 // It costs 2 a unit up to 10, and then its slope steps up to 3 and climbs to 5.
 fn generator() -> Curve {

@@ -11,5 +11,6 @@ pub type Fraction = fraction.Fraction
 pub type Piece = piece.Piece
 pub type Curve = curve.Curve
 pub type Point = curve.Point
+pub type Offer = curve.Offer
 pub type Range = curve.Range
 pub type Refusal = curve.Refusal

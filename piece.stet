@@ -35,6 +35,12 @@ internal fn Piece.slope_at(self, amount: Fraction) -> Fraction {
   @linear.add(@quadratic.mul(amount.add(amount)))
 }
 
+internal fn Piece.amount_at_slope(self, slope: Fraction) -> Fraction {
+  require not @quadratic.is_zero()
+
+  slope.sub(@linear).div(@quadratic.add(@quadratic))
+}
+
 internal fn Piece.has_formula_of(self, other: Piece) -> Bool {
   @constant == other.constant and @linear == other.linear and @quadratic == other.quadratic
 }

@@ -1,9 +1,9 @@
 // Convex curves for generated tests. Their numbers are few and small, so that the corners and
 // slopes of different curves often coincide.
 
-import ./curve { Curve }
-import ./fraction { Fraction }
-import ./piece { Piece }
+import ../curve { Curve }
+import ../fraction { Fraction }
+import ../piece { Piece }
 
 pub type Small = Int where -3 <= it <= 3
 pub type Rise = Int where 0 <= it <= 2
