@@ -44,3 +44,18 @@ internal fn Piece.amount_at_slope(self, slope: Fraction) -> Fraction {
 internal fn Piece.has_formula_of(self, other: Piece) -> Bool {
   @constant == other.constant and @linear == other.linear and @quadratic == other.quadratic
 }
+
+// Returns the sum over the stretch that the two pieces share, or none if that has no width.
+internal fn Piece.add(self, other: Piece) -> Piece? {
+  start = @start.max(other.start)
+  end = @end.min(other.end)
+  if end.is_at_most(start) { return none }
+
+  Piece {
+    start,
+    end,
+    constant: @constant.add(other.constant),
+    linear: @linear.add(other.linear),
+    quadratic: @quadratic.add(other.quadratic),
+  }
+}
