@@ -6,6 +6,7 @@ pub module
 import ./curve
 import ./fraction
 import ./piece
+import ./pool
 
 pub type Fraction = fraction.Fraction
 pub type Piece = piece.Piece
@@ -14,3 +15,4 @@ pub type Point = curve.Point
 pub type Offer = curve.Offer
 pub type Range = curve.Range
 pub type Refusal = curve.Refusal
+pub type Pool = pool.Pool

@@ -61,3 +61,7 @@ pub fn amounts_in(curve: Curve) -> List<Fraction> {
 
   amounts
 }
+
+pub data Fleet { sketches: List<Sketch> } where sketches.size <= 4
+
+pub fn Fleet.curves(self) -> List<Curve> { @sketches.map(sketch => sketch.curve()) }
