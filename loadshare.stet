@@ -16,3 +16,5 @@ pub type Offer = curve.Offer
 pub type Range = curve.Range
 pub type Refusal = curve.Refusal
 pub type Pool = pool.Pool
+pub type Split = pool.Split
+pub type OutOfRange = pool.OutOfRange

@@ -1,10 +1,22 @@
 // Several sources that share one load.
 
-import ./curve { Curve, Offer }
+import ./curve { Curve, Offer, Range }
 import ./fraction { Fraction }
 
 // `curve` gives the cheapest cost of each total that the sources can meet together.
 pub type Pool { pub readonly sources: List<Curve>, pub readonly curve: Curve }
+
+// The shares are in the order of the pool's sources. `price` is the pooled curve's slope at the
+// total, and each source would choose its share if it were paid that for each unit.
+pub data Split { shares: List<Fraction>, cost: Fraction, price: Fraction }
+
+pub data OutOfRange { total: Fraction, range: Range }
+
+OutOfRange is Shown {
+  fn text(self) -> Text {
+    "the sources can meet a total from {@range.low} to {@range.high}, but not {@total}"
+  }
+}
 
 // With no sources, the only total is 0, and it costs nothing.
 pub fn Pool.new(take sources: List<Curve>) -> Pool {
@@ -14,6 +26,27 @@ pub fn Pool.new(take sources: List<Curve>) -> Pool {
   }
 
   Pool { sources, curve }
+}
+
+// Returns the cheapest way for the sources to meet this total.
+pub fn Pool.split(self, total: Fraction) -> Split fails OutOfRange {
+  price = @curve.slope_at(total) else fail OutOfRange { total, range: @curve.range() }
+  cost = @curve.cost_at(total) else panic("a total that has a slope has a cost")
+  shares = share_out(@sources.map(source => source.supply_at(price)), total)
+    else panic("the sources can supply a total at its own price")
+  Split { shares, cost, price }
+}
+
+// Picks an amount from each range so that they add up to the total, or returns none if they can't.
+// Each is the same part of the way through its range, so that the order favors nobody.
+fn share_out(ranges: [Range], total: Fraction) -> List<Fraction>? {
+  least = Fraction.sum(ranges.map(range => range.low))
+  most = Fraction.sum(ranges.map(range => range.high))
+  if total.is_less_than(least) or most.is_less_than(total) { return none }
+
+  room = most.sub(least)
+  part = if room.is_zero() { Fraction(0) } else { total.sub(least).div(room) }
+  ranges.map(range => range.low.add(part.mul(range.high.sub(range.low))))
 }
 
 // At this price the supply jumps by `jump`, and its growth for each unit of price changes by

@@ -1,0 +1,97 @@
+import loadshare { Curve, Fraction, OutOfRange, Piece, Pool, Range, Split }
+import ./sketch { Fleet, amounts_in }
+
+fn straight(start: Fraction, end: Fraction, slope: Fraction) -> Curve {
+  Curve([Piece { start, end, linear: slope }])
+}
+
+// Wood and Wollenberg's three generators, from Power Generation, Operation, and Control.
+test "a textbook's dispatch is found" {
+  split = Pool([
+    Curve([
+      Piece { start: "150", end: "600", constant: "561", linear: "7.92", quadratic: "0.001562" },
+    ]),
+    Curve([
+      Piece { start: "100", end: "400", constant: "310", linear: "7.85", quadratic: "0.00194" },
+    ]),
+    Curve([
+      Piece { start: "50", end: "200", constant: "78", linear: "7.97", quadratic: "0.00482" },
+    ]),
+  ]).split("850")
+
+  expect split.shares.map(share => share.to_fixed(1)) == ["393.2", "334.6", "122.2"]
+  expect split.price.to_fixed(3) == "9.148"
+  expect Fraction.sum(split.shares) == Fraction(850)
+}
+
+test "thirds add up exactly" {
+  source = Curve([Piece { start: "0", end: "50", quadratic: "1" }])
+  expect Pool([source, source, source]).split("100")
+    == Split { shares: ["100/3", "100/3", "100/3"], cost: "10000/3", price: "200/3" }
+}
+
+test "tied sources each take the same part of their tied stretch" {
+  pool = Pool([straight("0", "10", "2"), straight("0", "4", "1"), straight("5", "35", "2")])
+  expect pool.split("29") == Split { shares: ["5", "4", "20"], cost: "54", price: "2" }
+}
+
+test "a source with a negative amount takes in what the others make" {
+  pool = Pool([straight("0", "10", "1"), straight("-4", "4", "3")])
+  expect pool.split("5") == Split { shares: ["9", "-4"], cost: "-3", price: "1" }
+}
+
+test "a total that the sources can't meet is refused" {
+  pool = Pool([straight("1", "2", "1"), Curve.fixed("3", "9")])
+  total = each(Fraction(3999, 1000), Fraction(5001, 1000))
+  expect pool.split(total) fails problem
+    and problem == OutOfRange { total, range: Range { low: "4", high: "5" } }
+    and "{problem}" == "the sources can meet a total from 4 to 5, but not {total}"
+}
+
+test "a pool of nothing splits a total of 0" {
+  expect Pool([]).split("0") == Split { shares: [], cost: "0", price: "0" }
+}
+
+test "the shares are in range, add up, and cost what the pooled curve says" (fleet: Fleet) {
+  pool = Pool(fleet.curves())
+  for total in amounts_in(pool.curve) {
+    split = pool.split(total)
+    expect split.shares.size == pool.sources.size and Fraction.sum(split.shares) == total
+    expect cost_of(fleet, split.shares) == split.cost and pool.curve.cost_at(total) == split.cost
+  }
+}
+
+test "no shift between two sources lowers the cost" (fleet: Fleet, pick: u8) {
+  pool = Pool(fleet.curves())
+  totals = amounts_in(pool.curve)
+  split = pool.split(totals[Int(pick) % totals.size])
+  for giver in 0..split.shares.size {
+    for taker in 0..split.shares.size {
+      for shift in [Fraction(1, 1_000_000), Fraction(1, 2)] {
+        var shares = copy split.shares
+        shares[giver] = shares[giver].sub(shift)
+        shares[taker] = shares[taker].add(shift)
+        if cost_of(fleet, shares) is some(cost) { expect split.cost.is_at_most(cost) }
+      }
+    }
+  }
+}
+
+test "a source's share doesn't depend on its place in the list" (fleet: Fleet) {
+  forward = Pool(fleet.curves())
+  backward = Pool(fleet.curves().reversed())
+  for total in amounts_in(forward.curve) {
+    expect backward.split(total).shares.reversed() == forward.split(total).shares
+  }
+}
+
+// Returns none if a share is out of its source's range.
+fn cost_of(fleet: Fleet, shares: [Fraction]) -> Fraction? {
+  var cost = Fraction(0)
+  for index, sketch in fleet.sketches {
+    if not sketch.curve().range().has(shares[index]) { return none }
+    cost = cost.add(sketch.cost_at(shares[index]))
+  }
+
+  cost
+}
