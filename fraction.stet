@@ -1,10 +1,13 @@
 // Exact fractions of any size. The cheapest split often has shares such as 100/3, so with floats or
 // decimals the shares wouldn't add up, and a pool would depend on the order of its sources.
 
+part proofs/fraction
+
 import big { Integer }
 import decimal
 import system
 import type_parts { Nothing }
+import ./rational as laws { Rational, ratio, signed_ratio, sum_of, sum_of_first, zero }
 
 // Without a limit, text as short as "1e99999999999" would fill the memory. Every float is within
 // it.
@@ -12,36 +15,53 @@ const max_exponent = 5_000
 
 // A fraction is kept in its lowest terms, so `==` compares values.
 pub type Fraction { pub readonly numerator: Integer, pub readonly denominator: Integer }
+  claim @denominator.value() > 0
 
 Fraction is Equal
 
+// The number that the fraction stands for, for claims to use.
+internal spec fn Fraction.value(self) -> Rational {
+  ratio(@numerator.value(), @denominator.value())
+}
+
+pub inline spec fn values(fractions: [Fraction]) -> [Rational] {
+  fractions.map(each => each.value())
+}
+
 pub fn Fraction.new(numerator: Int, denominator: Int = 1) -> Fraction {
   require denominator != 0
+  claim result.value() == signed_ratio(numerator, denominator)
 
   Fraction.of_integers(Integer.from_int(numerator), Integer.from_int(denominator))
 }
 
 pub fn Fraction.of_integers(numerator: Integer, denominator: Integer) -> Fraction {
   require not denominator.is_zero()
+  claim result.value() == signed_ratio(numerator.value(), denominator.value())
 
   common = Integer.from_sign_and_magnitude(
     denominator.negative,
     numerator.magnitude.gcd(denominator.magnitude),
   )
 
-  Fraction {
-    numerator: divide_exactly(numerator, common),
-    denominator: divide_exactly(denominator, common),
-  }
+  top = divide_exactly(numerator, common)
+  bottom = divide_exactly(denominator, common)
+  proof laws.factor_cancels(top.value(), bottom.value(), common.value())
+  Fraction { numerator: top, denominator: bottom }
 }
 
 fn divide_exactly(number: Integer, factor: Integer) -> Integer {
+  claim factor.value() != 0 and result.value() * factor.value() == number.value()
+
   division = number.div_rem_truncated(factor) else panic("a common factor isn't 0")
   if not division.remainder.is_zero() { panic("a common factor leaves no remainder") }
   division.quotient
 }
 
 pub fn Fraction.add(self, other: Fraction) -> Fraction {
+  claim result.value() == @value().plus(other.value())
+
+  proof parts_multiply_out(self, other)
   Fraction.of_integers(
     @numerator.mul(other.denominator).add(other.numerator.mul(@denominator)),
     @denominator.mul(other.denominator),
@@ -49,39 +69,89 @@ pub fn Fraction.add(self, other: Fraction) -> Fraction {
 }
 
 pub fn Fraction.neg(self) -> Fraction {
+  claim result.value() == zero().minus(@value())
+
+  proof laws.ratio_minus(0, 1, @numerator.value(), @denominator.value())
   Fraction { numerator: @numerator.neg(), denominator: @denominator }
 }
 
-pub fn Fraction.sub(self, other: Fraction) -> Fraction { @add(other.neg()) }
+pub fn Fraction.sub(self, other: Fraction) -> Fraction {
+  claim result.value() == @value().minus(other.value())
+
+  proof parts_multiply_out(self, other)
+  Fraction.of_integers(
+    @numerator.mul(other.denominator).sub(other.numerator.mul(@denominator)),
+    @denominator.mul(other.denominator),
+  )
+}
 
 pub fn Fraction.mul(self, other: Fraction) -> Fraction {
+  claim result.value() == @value().times(other.value())
+
+  proof parts_multiply_out(self, other)
   Fraction.of_integers(@numerator.mul(other.numerator), @denominator.mul(other.denominator))
 }
 
 pub fn Fraction.div(self, divisor: Fraction) -> Fraction {
   require not divisor.is_zero()
+  claim result.value().times(divisor.value()) == @value()
 
+  proof laws.ratio_quotient(
+    @numerator.value(),
+    @denominator.value(),
+    divisor.numerator.value(),
+    divisor.denominator.value(),
+  )
   Fraction.of_integers(@numerator.mul(divisor.denominator), @denominator.mul(divisor.numerator))
 }
 
 pub fn Fraction.sum(terms: [Fraction]) -> Fraction {
+  claim result.value() == sum_of(values(terms))
+
   var total = Fraction(0)
-  for term in terms { total = total.add(term) }
+  for index, term in terms {
+    invariant total.value() == sum_of_first(index, values(terms))
+
+    total = total.add(term)
+  }
+
   total
 }
 
 // Returns -1, 0 or 1, as this fraction is less than, equal to or greater than the other.
 pub fn Fraction.compare(self, other: Fraction) -> Int {
+  claim (result < 0) == @value().below(other.value())
+  claim (result == 0) == (@value() == other.value())
+  claim (result > 0) == other.value().below(@value())
+
+  proof parts_compare(self, other)
   @numerator.mul(other.denominator).compare(other.numerator.mul(@denominator))
 }
 
-pub fn Fraction.is_less_than(self, other: Fraction) -> Bool { @compare(other) < 0 }
+pub fn Fraction.is_less_than(self, other: Fraction) -> Bool {
+  claim result == @value().below(other.value())
 
-pub fn Fraction.is_at_most(self, other: Fraction) -> Bool { @compare(other) <= 0 }
+  @compare(other) < 0
+}
 
-pub fn Fraction.is_zero(self) -> Bool { @numerator.is_zero() }
+pub fn Fraction.is_at_most(self, other: Fraction) -> Bool {
+  claim result == @value().at_most(other.value())
 
-pub fn Fraction.is_negative(self) -> Bool { @numerator.negative }
+  @compare(other) <= 0
+}
+
+pub fn Fraction.is_zero(self) -> Bool {
+  claim result == (@value() == zero())
+
+  proof laws.ratio_equality(@numerator.value(), @denominator.value(), 0, 1)
+  @numerator.is_zero()
+}
+
+pub fn Fraction.is_negative(self) -> Bool {
+  claim result == @value().below(zero())
+
+  @is_less_than(Fraction(0))
+}
 
 pub fn Fraction.min(self, other: Fraction) -> Fraction {
   if @is_at_most(other) { self } else { other }

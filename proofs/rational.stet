@@ -1,0 +1,132 @@
+// The laws of rational arithmetic.
+
+part of rational
+
+// Equal ratios have the same lowest terms.
+
+proof fn gcd_divides(a: Int, b: Int) {
+  require a >= 0, b >= 0, a > 0 or b > 0
+  decreases b
+  claim a == a / gcd(a, b) * gcd(a, b) and b == b / gcd(a, b) * gcd(a, b)
+
+  unfold gcd(a, b)
+  if b > 0 {
+    gcd_divides(b, a % b)
+    common = gcd(a, b)
+    quotient = a / b * (b / common) + a % b / common
+    prove a == quotient * common
+    division_is_unique(a, common, quotient, 0)
+  }
+}
+
+proof fn gcd_scales(a: Int, b: Int, factor: Int) {
+  require a >= 0, b >= 0, factor > 0
+  decreases b
+  claim gcd(a * factor, b * factor) == gcd(a, b) * factor
+
+  unfold gcd(a, b)
+  unfold gcd(a * factor, b * factor)
+  if b > 0 {
+    gcd_scales(b, a % b, factor)
+    division_is_unique(a * factor, b * factor, a / b, a % b * factor)
+  }
+}
+
+proof fn dividing_reduces(top: Int, bottom: Int, common: Int) {
+  require bottom > 0, common == gcd(max(top, -top), bottom)
+  claim bottom / common > 0 and is_reduced(top / common, bottom / common)
+  claim top / common * bottom == top * (bottom / common)
+
+  size = max(top, -top)
+  gcd_divides(size, bottom)
+  gcd_scales(size / common, bottom / common, common)
+  prove top == top / common * common
+  prove max(top / common, -(top / common)) == size / common
+  prove gcd(size / common, bottom / common) == 1
+}
+
+proof fn has_one_form(a: Rational, b: Rational) {
+  require a.top * b.bottom == b.top * a.bottom
+  claim a == b
+
+  unfold is_reduced(a.top, a.bottom)
+  unfold is_reduced(b.top, b.bottom)
+  gcd_scales(max(a.top, -a.top), a.bottom, b.bottom)
+  gcd_scales(max(b.top, -b.top), b.bottom, a.bottom)
+  prove max(a.top, -a.top) * b.bottom == max(b.top, -b.top) * a.bottom
+  prove a.bottom == b.bottom
+}
+
+// Arithmetic on ratios that needn't be in their lowest terms.
+
+pub proof fn ratio_is(a: Rational, top: Int, bottom: Int) {
+  require bottom > 0, a.top * bottom == top * a.bottom
+  claim a == ratio(top, bottom)
+
+  has_one_form(a, ratio(top, bottom))
+}
+
+pub proof fn ratio_order(a: Int, b: Int, c: Int, d: Int) {
+  require b > 0, d > 0
+  claim ratio(a, b).at_most(ratio(c, d)) == (a * d <= c * b)
+
+  unfold ratio(a, b).at_most(ratio(c, d))
+}
+
+pub proof fn ratio_equality(a: Int, b: Int, c: Int, d: Int) {
+  require b > 0, d > 0
+  claim (ratio(a, b) == ratio(c, d)) == (a * d == c * b)
+
+  if a * d == c * b { ratio_is(ratio(a, b), c, d) }
+}
+
+pub proof fn ratio_plus(a: Int, b: Int, c: Int, d: Int) {
+  require b > 0, d > 0
+  claim ratio(a, b).plus(ratio(c, d)) == ratio(a * d + c * b, b * d)
+
+  x = ratio(a, b)
+  y = ratio(c, d)
+  unfold x.plus(y)
+  ratio_equality(x.top * y.bottom + y.top * x.bottom, x.bottom * y.bottom, a * d + c * b, b * d)
+}
+
+pub proof fn ratio_minus(a: Int, b: Int, c: Int, d: Int) {
+  require b > 0, d > 0
+  claim ratio(a, b).minus(ratio(c, d)) == ratio(a * d - c * b, b * d)
+
+  x = ratio(a, b)
+  y = ratio(c, d)
+  unfold x.minus(y)
+  ratio_equality(x.top * y.bottom - y.top * x.bottom, x.bottom * y.bottom, a * d - c * b, b * d)
+}
+
+pub proof fn ratio_times(a: Int, b: Int, c: Int, d: Int) {
+  require b > 0, d > 0
+  claim ratio(a, b).times(ratio(c, d)) == ratio(a * c, b * d)
+
+  x = ratio(a, b)
+  y = ratio(c, d)
+  unfold x.times(y)
+  ratio_equality(x.top * y.top, x.bottom * y.bottom, a * c, b * d)
+}
+
+pub proof fn factor_cancels(top: Int, bottom: Int, factor: Int) {
+  require bottom > 0, factor != 0
+  claim signed_ratio(top * factor, bottom * factor) == ratio(top, bottom)
+
+  size = max(factor, -factor)
+  ratio_equality(top * size, bottom * size, top, bottom)
+}
+
+pub proof fn ratio_quotient(a: Int, b: Int, c: Int, d: Int) {
+  require b > 0, d > 0, c != 0
+  claim signed_ratio(a * d, b * c).times(ratio(c, d)) == ratio(a, b)
+
+  if c > 0 {
+    ratio_times(a * d, b * c, c, d)
+    ratio_equality(a * d * c, b * c * d, a, b)
+  } else {
+    ratio_times(-(a * d), -(b * c), c, d)
+    ratio_equality(-(a * d) * c, -(b * c) * d, a, b)
+  }
+}

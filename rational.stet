@@ -1,0 +1,73 @@
+// The rational numbers, for claims to use. Nothing here is compiled.
+//
+// Each number has only one form, so a proof can put one in place of another that's `==` to it. The
+// arithmetic is opaque, so that other proofs go by the laws in proofs/rational.stet, and never have
+// to multiply out denominators.
+
+part proofs/rational
+
+pub spec data Rational { top: Int, bottom: Int } where bottom > 0 and is_reduced(top, bottom)
+
+spec fn is_reduced(top: Int, bottom: Int) -> Bool {
+  opaque
+  bottom > 0 and gcd(max(top, -top), bottom) == 1
+}
+
+spec fn gcd(a: Int, b: Int) -> Int {
+  opaque
+
+  require a >= 0, b >= 0
+  decreases b
+  claim result >= 0 and (result > 0) == (a > 0 or b > 0)
+
+  if b == 0 { a } else { gcd(b, a % b) }
+}
+
+pub spec fn ratio(top: Int, bottom: Int) -> Rational {
+  opaque
+
+  require bottom > 0
+  claim result.top * bottom == top * result.bottom
+
+  common = gcd(max(top, -top), bottom)
+  proof dividing_reduces(top, bottom, common)
+  Rational { top: top / common, bottom: bottom / common }
+}
+
+pub spec fn signed_ratio(top: Int, bottom: Int) -> Rational {
+  require bottom != 0
+
+  if bottom > 0 { ratio(top, bottom) } else { ratio(-top, -bottom) }
+}
+
+pub spec fn zero() -> Rational { ratio(0, 1) }
+
+pub spec fn Rational.plus(self, other: Rational) -> Rational {
+  opaque
+  ratio(@top * other.bottom + other.top * @bottom, @bottom * other.bottom)
+}
+
+pub spec fn Rational.minus(self, other: Rational) -> Rational {
+  opaque
+  ratio(@top * other.bottom - other.top * @bottom, @bottom * other.bottom)
+}
+
+pub spec fn Rational.times(self, other: Rational) -> Rational {
+  opaque
+  ratio(@top * other.top, @bottom * other.bottom)
+}
+
+pub spec fn Rational.at_most(self, other: Rational) -> Bool {
+  opaque
+  @top * other.bottom <= other.top * @bottom
+}
+
+pub inline spec fn Rational.below(self, other: Rational) -> Bool { not other.at_most(self) }
+
+pub spec fn sum_of_first(count: Int, terms: [Rational]) -> Rational {
+  require 0 <= count <= terms.size
+
+  if count == 0 { zero() } else { sum_of_first(count - 1, terms).plus(terms[count - 1]) }
+}
+
+pub inline spec fn sum_of(terms: [Rational]) -> Rational { sum_of_first(terms.size, terms) }
