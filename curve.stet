@@ -1,10 +1,11 @@
 // Convex cost curves: what each amount in a range costs, where no unit is cheaper than the one
 // before.
 
-part supply
+part supply, meaning
 
 import ./fraction { Fraction }
 import ./piece { Piece }
+import ./rational { Rational, zero }
 
 // The amounts from `low` to `high`, with both ends included.
 pub data Range { low: Fraction, high: Fraction }
@@ -38,21 +39,34 @@ Refusal is Shown {
 // A curve has only one list of pieces, however it was described, so `==` compares costs: neighbors
 // never have the same formula, and a curve of just one amount has a constant one.
 pub type Curve { pub readonly pieces: List<Piece> } where pieces.size > 0
+  claim is_convex(@pieces)
 
 Curve is Equal
 
 // Each piece has to start at the amount and the cost at which the one before it ends. A piece may
 // end where it starts only if it's the whole curve.
 pub fn Curve.new(pieces: [Piece]) -> Curve fails Refusal {
+  claim succeeds
+    == (pieces.size > 0 and (is_one_amount(pieces) or is_sound_before(pieces, pieces.size)))
+  claim if fails refusal {
+    if pieces.size == 0 {
+      refusal is :empty
+    } else {
+      any index in 0..pieces.size {
+        is_sound_before(pieces, index) and is_fault(refusal, pieces, index)
+      }
+    }
+  }
+
   if pieces.is_empty() { fail :empty }
   if pieces is [only] and only.start.compare(only.end) == 0 {
     return Curve.fixed(only.start, only.cost_at(only.start))
   }
 
-  for index, piece in pieces {
-    if index > 0 { check_join(pieces[index - 1], piece) }
-    if piece.end.is_at_most(piece.start) { fail :out_of_order(piece.start) }
-    if piece.quadratic.is_negative() { fail :slope_falls(piece.start) }
+  for index in 0..pieces.size {
+    invariant is_sound_before(pieces, index)
+
+    if find_fault(pieces, index) is some(refusal) { fail refusal }
   }
 
   Curve { pieces: merge_neighbors(pieces) }
@@ -84,16 +98,38 @@ pub fn Curve.through(points: [Point]) -> Curve fails Refusal {
   Curve(pieces)
 }
 
-fn check_join(before: Piece, after: Piece) fails Refusal {
-  join = before.end
-  if after.start.compare(join) != 0 { fail :gap_or_overlap(join) }
-  if after.cost_at(join).compare(before.cost_at(join)) != 0 { fail :cost_jumps(join) }
-  if after.slope_at(join).is_less_than(before.slope_at(join)) { fail :slope_falls(join) }
+fn find_fault(pieces: [Piece], index: Size) -> Refusal? {
+  require index < pieces.size
+  claim (result is none) == is_sound(pieces, index)
+  claim if result is some(refusal) { is_fault(refusal, pieces, index) }
+
+  piece = pieces[index]
+  if index > 0 {
+    before = pieces[index - 1]
+    join = before.end
+    if piece.start.compare(join) != 0 { return :gap_or_overlap(join) }
+    if piece.cost_at(join).compare(before.cost_at(join)) != 0 { return :cost_jumps(join) }
+    if piece.slope_at(join).is_less_than(before.slope_at(join)) { return :slope_falls(join) }
+  }
+
+  if piece.end.is_at_most(piece.start) { return :out_of_order(piece.start) }
+  if piece.quadratic.is_negative() { return :slope_falls(piece.start) }
+  none
 }
 
 fn merge_neighbors(pieces: [Piece]) -> List<Piece> {
+  proved require is_convex(pieces)
+  claim is_convex(result)
+
   var merged = List<Piece>()
-  for piece in pieces {
+  for index, piece in pieces {
+    invariant (merged.size == 0) == (index == 0)
+    invariant if index > 0 {
+      is_convex(merged)
+        and merged[merged.size - 1].end == pieces[index - 1].end
+        and merged[merged.size - 1].has_formula_of(pieces[index - 1])
+    }
+
     if merged.size > 0 and merged[merged.size - 1].has_formula_of(piece) {
       merged[merged.size - 1].end = piece.end
     } else {

@@ -1,6 +1,7 @@
 // One straight or quadratic stretch of a cost curve.
 
 import ./fraction { Fraction }
+import ./rational { Rational }
 
 // An amount x from `start` to `end` costs constant + linear * x + quadratic * x^2 in all. That x is
 // the whole amount, and not just the part beyond `start`.
@@ -28,10 +29,14 @@ internal fn Piece.of_slopes(
 }
 
 internal fn Piece.cost_at(self, amount: Fraction) -> Fraction {
+  claim result.value() == @cost(amount.value())
+
   @constant.add(amount.mul(@linear.add(@quadratic.mul(amount))))
 }
 
 internal fn Piece.slope_at(self, amount: Fraction) -> Fraction {
+  claim result.value() == @slope(amount.value())
+
   @linear.add(@quadratic.mul(amount.add(amount)))
 }
 
@@ -58,4 +63,18 @@ internal fn Piece.add(self, other: Piece) -> Piece? {
     linear: @linear.add(other.linear),
     quadratic: @quadratic.add(other.quadratic),
   }
+}
+
+// Claims are written in terms of these definitions, which are never compiled.
+
+internal inline spec fn Piece.covers(self, x: Rational) -> Bool {
+  @start.value().at_most(x) and x.at_most(@end.value())
+}
+
+internal spec fn Piece.cost(self, x: Rational) -> Rational {
+  @constant.value().plus(x.times(@linear.value().plus(@quadratic.value().times(x))))
+}
+
+internal spec fn Piece.slope(self, x: Rational) -> Rational {
+  @linear.value().plus(@quadratic.value().times(x.plus(x)))
 }

@@ -130,3 +130,24 @@ pub proof fn ratio_quotient(a: Int, b: Int, c: Int, d: Int) {
     ratio_equality(-(a * d) * c, -(b * c) * d, a, b)
   }
 }
+
+// The order. These two apply themselves.
+
+pub proof fn order_is_total(a: Rational, b: Rational) {
+  about a.at_most(b)
+  claim a.at_most(b) or b.at_most(a)
+  claim (a.at_most(b) and b.at_most(a)) == (a == b)
+
+  unfold a.at_most(b)
+  unfold b.at_most(a)
+  if a.top * b.bottom == b.top * a.bottom { has_one_form(a, b) }
+}
+
+pub proof fn order_is_transitive(a: Rational, b: Rational, c: Rational) {
+  about a.at_most(b), b.at_most(c)
+  claim if a.at_most(b) and b.at_most(c) { a.at_most(c) }
+
+  unfold a.at_most(b)
+  unfold b.at_most(c)
+  unfold a.at_most(c)
+}

@@ -1,0 +1,60 @@
+// The terms that the claims about curves are written in. Nothing here is compiled.
+
+part of curve
+
+// The pieces join up, and the slope never falls, within a piece or at a corner.
+spec fn is_convex(pieces: [Piece]) -> Bool {
+  pieces.size > 0
+    and (every piece in pieces {
+      piece.start.value().at_most(piece.end.value()) and bends_up(piece)
+    })
+    and every index in 1..pieces.size { continues(pieces[index - 1], pieces[index]) }
+}
+
+spec fn bends_up(piece: Piece) -> Bool { zero().at_most(piece.quadratic.value()) }
+
+spec fn continues(before: Piece, after: Piece) -> Bool {
+  join = before.end.value()
+  after.start.value() == join
+    and after.cost(join) == before.cost(join)
+    and before.slope(join).at_most(after.slope(join))
+}
+
+// What a description needs in order to be accepted.
+
+spec fn is_one_amount(pieces: [Piece]) -> Bool {
+  pieces.size == 1 and pieces[0].start.value() == pieces[0].end.value()
+}
+
+spec fn is_sound(pieces: [Piece], index: Int) -> Bool {
+  require 0 <= index < pieces.size
+
+  piece = pieces[index]
+  piece.start.value().below(piece.end.value())
+    and bends_up(piece)
+    and (index == 0 or continues(pieces[index - 1], piece))
+}
+
+spec fn is_sound_before(pieces: [Piece], end: Int) -> Bool {
+  require end <= pieces.size
+
+  every index in 0..end { is_sound(pieces, index) }
+}
+
+// The refusal names something that's really wrong with this piece, and the amount where it is.
+spec fn is_fault(refusal: Refusal, pieces: [Piece], index: Int) -> Bool {
+  require 0 <= index < pieces.size
+
+  piece = pieces[index]
+  start = piece.start.value()
+  match refusal {
+    :empty => false
+    :gap_or_overlap(at) => index > 0 and at == pieces[index - 1].end and at.value() != start
+    :out_of_order(at) => at.value() == start and piece.end.value().at_most(start)
+    :cost_jumps(at) =>
+      at.value() == start and index > 0 and piece.cost(start) != pieces[index - 1].cost(start)
+    :slope_falls(at) => at.value() == start
+      and (not bends_up(piece)
+        or (index > 0 and piece.slope(start).below(pieces[index - 1].slope(start))))
+  }
+}
