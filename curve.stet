@@ -1,11 +1,11 @@
 // Convex cost curves: what each amount in a range costs, where no unit is cheaper than the one
 // before.
 
-part supply, meaning
+part supply, meaning, proofs/curve
 
 import ./fraction { Fraction }
 import ./piece { Piece }
-import ./rational { Rational, zero }
+import ./rational as laws { Rational, zero }
 
 // The amounts from `low` to `high`, with both ends included.
 pub data Range { low: Fraction, high: Fraction }
@@ -48,6 +48,7 @@ Curve is Equal
 pub fn Curve.new(pieces: [Piece]) -> Curve fails Refusal {
   claim succeeds
     == (pieces.size > 0 and (is_one_amount(pieces) or is_sound_before(pieces, pieces.size)))
+  claim if succeeds { result.follows(pieces) }
   claim if fails refusal {
     if pieces.size == 0 {
       refusal is :empty
@@ -69,11 +70,21 @@ pub fn Curve.new(pieces: [Piece]) -> Curve fails Refusal {
     if find_fault(pieces, index) is some(refusal) { fail refusal }
   }
 
-  Curve { pieces: merge_neighbors(pieces) }
+  curve = Curve { pieces: merge_neighbors(pieces) }
+  proof merging_keeps_costs(pieces, curve)
+  curve
 }
 
 // The curve of a source that always takes exactly this amount.
 pub fn Curve.fixed(amount: Fraction, cost: Fraction) -> Curve {
+  claim result.pieces.size == 1
+    and result.pieces[0].start == amount
+    and result.pieces[0].end == amount
+  claim result.cost(amount.value()) == cost.value()
+
+  proof laws.zero_laws(amount.value())
+  proof laws.zero_laws(cost.value())
+  proof laws.zero_laws(zero())
   Curve { pieces: [Piece { start: amount, end: amount, constant: cost }] }
 }
 
@@ -120,21 +131,31 @@ fn find_fault(pieces: [Piece], index: Size) -> Refusal? {
 fn merge_neighbors(pieces: [Piece]) -> List<Piece> {
   proved require is_convex(pieces)
   claim is_convex(result)
+  claim result[0].start == pieces[0].start
+    and result[result.size - 1].end == pieces[pieces.size - 1].end
+  claim every piece in pieces { is_within(piece, result) }
 
   var merged = List<Piece>()
   for index, piece in pieces {
     invariant (merged.size == 0) == (index == 0)
     invariant if index > 0 {
       is_convex(merged)
+        and merged[0].start == pieces[0].start
         and merged[merged.size - 1].end == pieces[index - 1].end
         and merged[merged.size - 1].has_formula_of(pieces[index - 1])
     }
 
+    invariant every done in 0..index { is_within(pieces[done], merged) }
+
+    spec before = merged
     if merged.size > 0 and merged[merged.size - 1].has_formula_of(piece) {
       merged[merged.size - 1].end = piece.end
     } else {
       merged.push(piece)
     }
+
+    prove is_part_of(piece, merged[merged.size - 1])
+    prove every at in 0..before.size { is_part_of(before[at], merged[at]) }
   }
 
   merged
@@ -147,7 +168,12 @@ pub fn Curve.range(self) -> Range {
 
 // Returns what this amount costs in all, or none if it's out of range.
 pub fn Curve.cost_at(self, amount: Fraction) -> Fraction? {
-  @pieces[try @find_piece(amount)].cost_at(amount)
+  claim (result is not none) == @allows(amount.value())
+  claim if result is some(cost) { cost.value() == @cost(amount.value()) }
+
+  index = try @find_piece(amount)
+  proof cost_in_piece(self, index, amount.value())
+  @pieces[index].cost_at(amount)
 }
 
 // Returns the marginal cost at this amount, or none if it's out of range. At a corner, that's the
@@ -157,8 +183,24 @@ pub fn Curve.slope_at(self, amount: Fraction) -> Fraction? {
 }
 
 fn Curve.find_piece(self, amount: Fraction) -> Int? {
+  claim (result is not none) == @allows(amount.value())
+  claim if result is some(index) {
+    0 <= index < @pieces.size and @pieces[index].covers(amount.value())
+  }
+
   if not @range().has(amount) { return none }
-  @pieces.partition_point(piece => piece.end.is_less_than(amount))
+
+  var low = 0, high = @pieces.size - 1
+  while low < high {
+    invariant 0 <= low <= high < @pieces.size
+    invariant @pieces[low].start.value().at_most(amount.value())
+    invariant amount.value().at_most(@pieces[high].end.value())
+
+    middle = low + (high - low) / 2
+    if @pieces[middle].end.is_less_than(amount) { low = middle + 1 } else { high = middle }
+  }
+
+  low
 }
 
 // Returns the curve of one amount that incurs both costs, such as fuel and wear. It allows the

@@ -2,6 +2,32 @@
 
 part of curve
 
+internal spec fn Curve.allows(self, x: Rational) -> Bool {
+  @pieces[0].start.value().at_most(x) and x.at_most(@pieces[@pieces.size - 1].end.value())
+}
+
+internal spec fn Curve.cost(self, x: Rational) -> Rational {
+  opaque
+  @pieces[@piece_at(x)].cost(x)
+}
+
+// The first piece that reaches x.
+spec fn Curve.piece_at(self, x: Rational) -> Int {
+  @pieces.find_where(piece => x.at_most(piece.end.value())) else @pieces.size - 1
+}
+
+// The curve has the range of these pieces, and all along each of them it has that piece's cost.
+spec fn Curve.follows(self, pieces: [Piece]) -> Bool {
+  pieces.size > 0
+    and @pieces[0].start.value() == pieces[0].start.value()
+    and @pieces[@pieces.size - 1].end.value() == pieces[pieces.size - 1].end.value()
+    and every piece in pieces {
+      every x: Rational {
+        if piece.covers(x) { @cost(x) == piece.cost(x) }
+      }
+    }
+}
+
 // The pieces join up, and the slope never falls, within a piece or at a corner.
 spec fn is_convex(pieces: [Piece]) -> Bool {
   pieces.size > 0

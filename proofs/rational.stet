@@ -151,3 +151,15 @@ pub proof fn order_is_transitive(a: Rational, b: Rational, c: Rational) {
   unfold b.at_most(c)
   unfold a.at_most(c)
 }
+
+// Sums and products.
+
+pub proof fn zero_laws(a: Rational) {
+  claim a.plus(zero()) == a and a.times(zero()) == zero() and zero().times(a) == zero()
+
+  ratio_is(a, a.top, a.bottom)
+  ratio_plus(a.top, a.bottom, 0, 1)
+  ratio_times(a.top, a.bottom, 0, 1)
+  ratio_times(0, 1, a.top, a.bottom)
+  ratio_equality(0, a.bottom, 0, 1)
+}
