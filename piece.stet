@@ -1,7 +1,9 @@
 // One straight or quadratic stretch of a cost curve.
 
+part proofs/piece
+
 import ./fraction { Fraction }
-import ./rational { Rational }
+import ./rational as laws { Rational, ratio, zero }
 
 // An amount x from `start` to `end` costs constant + linear * x + quadratic * x^2 in all. That x is
 // the whole amount, and not just the part beyond `start`.
@@ -42,8 +44,11 @@ internal fn Piece.slope_at(self, amount: Fraction) -> Fraction {
 
 internal fn Piece.amount_at_slope(self, slope: Fraction) -> Fraction {
   require not @quadratic.is_zero()
+  claim @slope(result.value()) == slope.value()
 
-  slope.sub(@linear).div(@quadratic.add(@quadratic))
+  amount = slope.sub(@linear).div(@quadratic.add(@quadratic))
+  proof slope_is_reached(self, amount.value(), slope.value())
+  amount
 }
 
 internal fn Piece.has_formula_of(self, other: Piece) -> Bool {
@@ -77,4 +82,8 @@ internal spec fn Piece.cost(self, x: Rational) -> Rational {
 
 internal spec fn Piece.slope(self, x: Rational) -> Rational {
   @linear.value().plus(@quadratic.value().times(x.plus(x)))
+}
+
+internal spec fn Piece.profit(self, x: Rational, price: Rational) -> Rational {
+  price.times(x).minus(@cost(x))
 }

@@ -163,3 +163,60 @@ pub proof fn zero_laws(a: Rational) {
   ratio_times(0, 1, a.top, a.bottom)
   ratio_equality(0, a.bottom, 0, 1)
 }
+
+// Over a common denominator, a fact about rationals is one about integers.
+
+pub spec fn common_bottom(terms: [Rational]) -> Int {
+  opaque
+
+  claim result > 0
+
+  if terms.size == 0 { 1 } else { terms[0].bottom * common_bottom(terms[1..]) }
+}
+
+pub spec fn Rational.top_over(self, bottom: Int) -> Int {
+  opaque
+  @top * (bottom / @bottom)
+}
+
+proof fn divides_common_bottom(terms: [Rational], index: Int) {
+  require 0 <= index < terms.size
+  claim common_bottom(terms) == common_bottom(terms) / terms[index].bottom * terms[index].bottom
+
+  unfold common_bottom(terms)
+  rest = common_bottom(terms[1..])
+  if index == 0 {
+    division_is_unique(common_bottom(terms), terms[0].bottom, rest, 0)
+  } else {
+    divides_common_bottom(terms[1..], index - 1)
+    quotient = terms[0].bottom * (rest / terms[index].bottom)
+    division_is_unique(common_bottom(terms), terms[index].bottom, quotient, 0)
+  }
+}
+
+pub proof fn share_a_bottom(terms: [Rational]) {
+  spec bottom = common_bottom(terms)
+
+  claim every index in 0..terms.size {
+    terms[index] == ratio(terms[index].top_over(bottom), bottom)
+  } by {
+    divides_common_bottom(terms, index)
+    unfold terms[index].top_over(bottom)
+    ratio_is(terms[index], terms[index].top_over(bottom), bottom)
+  }
+}
+
+pub proof fn same_bottom(a: Int, b: Int, bottom: Int) {
+  require bottom > 0
+  claim ratio(a, bottom).plus(ratio(b, bottom)) == ratio(a + b, bottom)
+  claim ratio(a, bottom).minus(ratio(b, bottom)) == ratio(a - b, bottom)
+  claim ratio(a, bottom).at_most(ratio(b, bottom)) == (a <= b)
+  claim ratio(b, bottom).at_most(ratio(a, bottom)) == (b <= a)
+
+  ratio_plus(a, bottom, b, bottom)
+  ratio_equality(a * bottom + b * bottom, bottom * bottom, a + b, bottom)
+  ratio_minus(a, bottom, b, bottom)
+  ratio_equality(a * bottom - b * bottom, bottom * bottom, a - b, bottom)
+  ratio_order(a, bottom, b, bottom)
+  ratio_order(b, bottom, a, bottom)
+}

@@ -1,0 +1,141 @@
+// How a piece's slope and profit change along it.
+
+part of piece
+
+// Every number is written over the denominator d.
+spec fn is_over(piece: Piece, d: Int, a: Int, b: Int, c: Int) -> Bool {
+  d > 0
+    and piece.quadratic.value() == ratio(a, d)
+    and piece.linear.value() == ratio(b, d)
+    and piece.constant.value() == ratio(c, d)
+}
+
+proof fn slope_over(piece: Piece, d: Int, a: Int, b: Int, c: Int, x: Int) {
+  require is_over(piece, d, a, b, c)
+  claim piece.slope(ratio(x, d)) == ratio(b * d + a * (x + x), d * d)
+
+  laws.same_bottom(x, x, d)
+  laws.ratio_times(a, d, x + x, d)
+  laws.factor_cancels(b, d, d)
+  laws.same_bottom(b * d, a * (x + x), d * d)
+}
+
+proof fn cost_over(piece: Piece, d: Int, a: Int, b: Int, c: Int, x: Int) {
+  require is_over(piece, d, a, b, c)
+  claim piece.cost(ratio(x, d)) == ratio(c * (d * d) + x * (b * d + a * x), d * (d * d))
+
+  laws.ratio_times(a, d, x, d)
+  laws.factor_cancels(b, d, d)
+  laws.same_bottom(b * d, a * x, d * d)
+  laws.ratio_times(x, d, b * d + a * x, d * d)
+  laws.factor_cancels(c, d, d * d)
+  laws.same_bottom(c * (d * d), x * (b * d + a * x), d * (d * d))
+}
+
+spec fn scaled_profit(d: Int, a: Int, b: Int, c: Int, p: Int, x: Int) -> Int {
+  p * d * x - (c * (d * d) + x * (b * d + a * x))
+}
+
+proof fn profit_over(piece: Piece, d: Int, a: Int, b: Int, c: Int, p: Int, x: Int) {
+  require is_over(piece, d, a, b, c)
+  claim piece.profit(ratio(x, d), ratio(p, d))
+    == ratio(scaled_profit(d, a, b, c, p, x), d * (d * d))
+
+  cost_over(piece, d, a, b, c, x)
+  laws.factor_cancels(p, d, d)
+  laws.ratio_times(p * d, d * d, x, d)
+  laws.same_bottom(p * d * x, c * (d * d) + x * (b * d + a * x), d * (d * d))
+}
+
+// Going from x up to y gains the distance times the gap between the price and the mean slope.
+proof fn gain_in_integers(d: Int, a: Int, b: Int, c: Int, p: Int, x: Int, y: Int) {
+  require a >= 0, x <= y
+
+  spec gain = scaled_profit(d, a, b, c, p, y) - scaled_profit(d, a, b, c, p, x)
+  spec (first, last) = (b * d + a * (x + x), b * d + a * (y + y))
+
+  claim first <= last and (first < last) == (x < y and a > 0)
+  claim if last <= p * d {
+    gain >= 0 and if x < y and first < p * d { gain > 0 }
+  }
+
+  claim if p * d <= first {
+    gain <= 0 and if x < y and p * d < last { gain < 0 }
+  }
+
+  prove 2 * gain == (y - x) * (2 * p * d - first - last)
+}
+
+// From x up to y, the slope doesn't fall. The profit rises while the slope is under the price, and
+// falls once it's over.
+spec fn moves_convexly(piece: Piece, price: Rational, x: Rational, y: Rational) -> Bool {
+  (first, last) = (piece.slope(x), piece.slope(y))
+  (before, after) = (piece.profit(x, price), piece.profit(y, price))
+  first.at_most(last)
+    and first.below(last) == (x.below(y) and zero().below(piece.quadratic.value()))
+    and (if last.at_most(price) { before.at_most(after) })
+    and (if last.at_most(price) and x.below(y) and first.below(price) { before.below(after) })
+    and (if price.at_most(first) { after.at_most(before) })
+    and (if price.at_most(first) and x.below(y) and price.below(last) { after.below(before) })
+}
+
+proof fn moves_convexly_over(piece: Piece, d: Int, a: Int, b: Int, c: Int, p: Int, x: Int, y: Int) {
+  require is_over(piece, d, a, b, c)
+  require zero().at_most(ratio(a, d)), ratio(x, d).at_most(ratio(y, d))
+  claim moves_convexly(piece, ratio(p, d), ratio(x, d), ratio(y, d))
+
+  laws.factor_cancels(0, 1, d)
+  laws.same_bottom(0, a, d)
+  laws.same_bottom(x, y, d)
+  gain_in_integers(d, a, b, c, p, x, y)
+
+  (first, last) = (b * d + a * (x + x), b * d + a * (y + y))
+  slope_over(piece, d, a, b, c, x)
+  slope_over(piece, d, a, b, c, y)
+  laws.factor_cancels(p, d, d)
+  laws.same_bottom(first, last, d * d)
+  laws.same_bottom(first, p * d, d * d)
+  laws.same_bottom(last, p * d, d * d)
+
+  profit_over(piece, d, a, b, c, p, x)
+  profit_over(piece, d, a, b, c, p, y)
+  laws.same_bottom(scaled_profit(d, a, b, c, p, x), scaled_profit(d, a, b, c, p, y), d * (d * d))
+}
+
+internal proof fn Piece.is_convex_between(self, price: Rational, x: Rational, y: Rational) {
+  require zero().at_most(@quadratic.value()), x.at_most(y)
+  claim moves_convexly(self, price, x, y)
+
+  terms = [@quadratic.value(), @linear.value(), @constant.value(), price, x, y]
+  d = laws.common_bottom(terms)
+  laws.share_a_bottom(terms)
+  moves_convexly_over(
+    self,
+    d,
+    terms[0].top_over(d),
+    terms[1].top_over(d),
+    terms[2].top_over(d),
+    price.top_over(d),
+    x.top_over(d),
+    y.top_over(d),
+  )
+}
+
+proof fn slope_is_reached(piece: Piece, x: Rational, slope: Rational) {
+  require x.times(piece.quadratic.value().plus(piece.quadratic.value()))
+    == slope.minus(piece.linear.value())
+  claim piece.slope(x) == slope
+
+  terms = [piece.quadratic.value(), piece.linear.value(), piece.constant.value(), x, slope]
+  d = laws.common_bottom(terms)
+  laws.share_a_bottom(terms)
+  (a, b, c) = (terms[0].top_over(d), terms[1].top_over(d), terms[2].top_over(d))
+  (n, s) = (terms[3].top_over(d), terms[4].top_over(d))
+  slope_over(piece, d, a, b, c, n)
+  laws.same_bottom(a, a, d)
+  laws.same_bottom(s, b, d)
+  laws.ratio_times(n, d, a + a, d)
+  laws.factor_cancels(s - b, d, d)
+  laws.same_bottom(n * (a + a), (s - b) * d, d * d)
+  laws.factor_cancels(s, d, d)
+}
