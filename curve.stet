@@ -1,7 +1,7 @@
 // Convex cost curves: what each amount in a range costs, where no unit is cheaper than the one
 // before.
 
-part supply, meaning, proofs/curve
+part supply, meaning, proofs/curve, proofs/supply
 
 import ./fraction { Fraction }
 import ./piece { Piece }

@@ -11,6 +11,21 @@ internal spec fn Curve.cost(self, x: Rational) -> Rational {
   @pieces[@piece_at(x)].cost(x)
 }
 
+internal spec fn Curve.profit(self, x: Rational, price: Rational) -> Rational {
+  price.times(x).minus(@cost(x))
+}
+
+// The curve allows x, and no amount that it allows earns more at this price.
+internal spec fn Curve.earns_most(self, x: Rational, price: Rational) -> Bool {
+  @allows(x) and every y: Rational {
+    if @allows(y) { @profit(y, price).at_most(@profit(x, price)) }
+  }
+}
+
+internal inline spec fn Range.covers(self, x: Rational) -> Bool {
+  @low.value().at_most(x) and x.at_most(@high.value())
+}
+
 // The first piece that reaches x.
 spec fn Curve.piece_at(self, x: Rational) -> Int {
   @pieces.find_where(piece => x.at_most(piece.end.value())) else @pieces.size - 1

@@ -8,18 +8,57 @@ pub data Offer { price: Fraction, amount: Fraction }
 // Returns the amounts that earn the most if each unit sells at this price. That's a single amount,
 // unless the price is the slope of a straight piece, whose units all just break even.
 pub fn Curve.supply_at(self, price: Fraction) -> Range {
-  Range { low: @supply_end(price, takes_ties: false), high: @supply_end(price, takes_ties: true) }
+  claim result.low.value().at_most(result.high.value())
+  claim every x: Rational { result.covers(x) == @earns_most(x, price.value()) }
+
+  low = @supply_end(price, takes_ties: false)
+  high = @supply_end(price, takes_ties: true)
+  proof best_amounts_lie_between(self, price.value(), low.value(), high.value())
+  Range { low, high }
 }
 
 // Returns the amount beyond which no unit is worth making.
 fn Curve.supply_end(self, price: Fraction, takes_ties: Bool) -> Fraction {
-  index = @pieces.partition_point(piece => pays(piece.slope_at(piece.end), price, takes_ties))
-  piece = @pieces.get(index) else return @range().high
-  if not pays(piece.slope_at(piece.start), price, takes_ties) { return piece.start }
-  piece.amount_at_slope(price)
+  claim is_supply_end(self, price.value(), takes_ties, result.value())
+
+  index = @count_paying_pieces(price, takes_ties)
+  end = if index == @pieces.size {
+    @range().high
+  } else if pays(@pieces[index].slope_at(@pieces[index].start), price, takes_ties) {
+    @pieces[index].amount_at_slope(price)
+  } else {
+    @pieces[index].start
+  }
+
+  proof supply_ends_at(self, price.value(), takes_ties, index, end.value())
+  end
+}
+
+// Counts the pieces that are worth using right to their ends. They're the first ones.
+fn Curve.count_paying_pieces(self, price: Fraction, takes_ties: Bool) -> Size {
+  claim result <= @pieces.size and paying_pieces_stop(self, price.value(), takes_ties, result)
+
+  var low = 0, high = @pieces.size
+  while low < high {
+    invariant 0 <= low <= high <= @pieces.size
+    invariant low == 0 or pays_to_end(@pieces[low - 1], price.value(), takes_ties)
+    invariant high == @pieces.size or not pays_to_end(@pieces[high], price.value(), takes_ties)
+
+    middle = low + (high - low) / 2
+    piece = @pieces[middle]
+    if pays(piece.slope_at(piece.end), price, takes_ties) {
+      low = middle + 1
+    } else {
+      high = middle
+    }
+  }
+
+  low
 }
 
 fn pays(slope: Fraction, price: Fraction, takes_ties: Bool) -> Bool {
+  claim result == is_paying(slope.value(), price.value(), takes_ties)
+
   if takes_ties { slope.is_at_most(price) } else { slope.is_less_than(price) }
 }
 

@@ -1,0 +1,211 @@
+// Why the amounts that a curve supplies are those that earn the most.
+
+part of curve
+
+// Profit rises up to any amount whose slope is within the price.
+proof fn profit_rises_to(curve: Curve, price: Rational, index: Int, x: Rational, y: Rational) {
+  require 0 <= index < curve.pieces.size, curve.pieces[index].covers(x)
+  require curve.pieces[index].slope(x).at_most(price), curve.allows(y), y.at_most(x)
+  decreases index
+
+  spec piece = curve.pieces[index]
+
+  claim curve.profit(y, price).at_most(curve.profit(x, price))
+  claim if y.below(x) and piece.slope(piece.start.value()).below(price) {
+    curve.profit(y, price).below(curve.profit(x, price))
+  }
+
+  start = piece.start.value()
+  cost_in_piece(curve, index, x)
+  piece.is_convex_between(price, start, x)
+  if start.at_most(y) {
+    cost_in_piece(curve, index, y)
+    piece.is_convex_between(price, y, x)
+    piece.is_convex_between(price, start, y)
+  } else {
+    before = curve.pieces[index - 1]
+    cost_in_piece(curve, index, start)
+    before.is_convex_between(price, before.start.value(), start)
+    profit_rises_to(curve, price, index - 1, start, y)
+  }
+}
+
+// Profit falls beyond any amount whose slope has reached the price.
+proof fn profit_falls_from(curve: Curve, price: Rational, index: Int, x: Rational, y: Rational) {
+  require 0 <= index < curve.pieces.size, curve.pieces[index].covers(x)
+  require price.at_most(curve.pieces[index].slope(x)), curve.allows(y), x.at_most(y)
+  decreases curve.pieces.size - index
+
+  spec piece = curve.pieces[index]
+
+  claim curve.profit(y, price).at_most(curve.profit(x, price))
+  claim if x.below(y) and price.below(piece.slope(piece.end.value())) {
+    curve.profit(y, price).below(curve.profit(x, price))
+  }
+
+  end = piece.end.value()
+  cost_in_piece(curve, index, x)
+  piece.is_convex_between(price, x, end)
+  if y.at_most(end) {
+    cost_in_piece(curve, index, y)
+    piece.is_convex_between(price, x, y)
+    piece.is_convex_between(price, y, end)
+  } else {
+    after = curve.pieces[index + 1]
+    prove continues(piece, after)
+    cost_in_piece(curve, index, end)
+    after.is_convex_between(price, end, after.end.value())
+    profit_falls_from(curve, price, index + 1, end, y)
+  }
+}
+
+inline spec fn is_paying(slope: Rational, price: Rational, takes_ties: Bool) -> Bool {
+  if takes_ties { slope.at_most(price) } else { slope.below(price) }
+}
+
+inline spec fn pays_to_end(piece: Piece, price: Rational, takes_ties: Bool) -> Bool {
+  is_paying(piece.slope(piece.end.value()), price, takes_ties)
+}
+
+spec fn paying_pieces_stop(curve: Curve, price: Rational, takes_ties: Bool, count: Int) -> Bool {
+  0 <= count <= curve.pieces.size
+    and (count == 0 or pays_to_end(curve.pieces[count - 1], price, takes_ties))
+    and (count == curve.pieces.size or not pays_to_end(curve.pieces[count], price, takes_ties))
+}
+
+// Of the amounts that earn the most, x is the highest if ties are taken, and otherwise the lowest.
+spec fn is_supply_end(curve: Curve, price: Rational, takes_ties: Bool, x: Rational) -> Bool {
+  curve.allows(x) and every y: Rational {
+    if curve.allows(y) { beats(curve, price, takes_ties, x, y) }
+  }
+}
+
+spec fn beats(curve: Curve, price: Rational, takes_ties: Bool, x: Rational, y: Rational) -> Bool {
+  if (takes_ties and x.below(y)) or (not takes_ties and y.below(x)) {
+    curve.profit(y, price).below(curve.profit(x, price))
+  } else {
+    curve.profit(y, price).at_most(curve.profit(x, price))
+  }
+}
+
+proof fn supply_ends_at(curve: Curve, price: Rational, takes_ties: Bool, index: Int, x: Rational) {
+  require paying_pieces_stop(curve, price, takes_ties, index)
+  require if index == curve.pieces.size {
+    x == curve.pieces[index - 1].end.value()
+  } else if is_paying(
+    curve.pieces[index].slope(curve.pieces[index].start.value()),
+    price,
+    takes_ties,
+  ) {
+    curve.pieces[index].slope(x) == price
+  } else {
+    x == curve.pieces[index].start.value()
+  }
+
+  claim is_supply_end(curve, price, takes_ties, x)
+
+  if index < curve.pieces.size {
+    piece = curve.pieces[index]
+    if is_paying(piece.slope(piece.start.value()), price, takes_ties) {
+      ends_within_piece(curve, price, takes_ties, index, x)
+      return
+    }
+  }
+
+  ends_at_corner(curve, price, takes_ties, index, x)
+}
+
+proof fn ends_within_piece(
+  curve: Curve,
+  price: Rational,
+  takes_ties: Bool,
+  index: Int,
+  x: Rational,
+) {
+  require 0 <= index < curve.pieces.size, curve.pieces[index].slope(x) == price
+  require is_paying(curve.pieces[index].slope(curve.pieces[index].start.value()), price, takes_ties)
+  require not pays_to_end(curve.pieces[index], price, takes_ties)
+  claim is_supply_end(curve, price, takes_ties, x)
+
+  piece = curve.pieces[index]
+  (start, end) = (piece.start.value(), piece.end.value())
+  piece.is_convex_between(price, start, end)
+  if x.below(start) { piece.is_convex_between(price, x, start) }
+  if end.below(x) { piece.is_convex_between(price, end, x) }
+  cost_in_piece(curve, index, x)
+  prove every y: Rational {
+    if curve.allows(y) { beats(curve, price, takes_ties, x, y) }
+  } by {
+    if y.at_most(x) {
+      profit_rises_to(curve, price, index, x, y)
+    } else {
+      profit_falls_from(curve, price, index, x, y)
+    }
+  }
+}
+
+proof fn ends_at_corner(curve: Curve, price: Rational, takes_ties: Bool, index: Int, x: Rational) {
+  require paying_pieces_stop(curve, price, takes_ties, index)
+  require index == 0 or x == curve.pieces[index - 1].end.value()
+  require if index < curve.pieces.size {
+    x == curve.pieces[index].start.value()
+      and not is_paying(curve.pieces[index].slope(x), price, takes_ties)
+  }
+
+  claim is_supply_end(curve, price, takes_ties, x)
+
+  cost_in_piece(curve, max(index - 1, 0), x)
+  prove every y: Rational {
+    if curve.allows(y) { beats(curve, price, takes_ties, x, y) }
+  } by {
+    if y.below(x) {
+      before = curve.pieces[index - 1]
+      before.is_convex_between(price, before.start.value(), x)
+      profit_rises_to(curve, price, index - 1, x, y)
+    }
+
+    if x.below(y) { profit_falls_from(curve, price, index, x, y) }
+  }
+}
+
+proof fn best_amounts_lie_between(curve: Curve, price: Rational, low: Rational, high: Rational) {
+  require is_supply_end(curve, price, false, low), is_supply_end(curve, price, true, high)
+  claim low.at_most(high)
+  claim every x: Rational {
+    (low.at_most(x) and x.at_most(high)) == curve.earns_most(x, price)
+  } by {
+    if low.at_most(x) and x.at_most(high) {
+      between_is_best(curve, price, low, high, x)
+    } else if curve.allows(x) {
+      prove beats(curve, price, false, low, x) and beats(curve, price, true, high, x)
+    }
+  }
+
+  prove beats(curve, price, false, low, high) and beats(curve, price, true, high, low)
+}
+
+proof fn between_is_best(
+  curve: Curve,
+  price: Rational,
+  low: Rational,
+  high: Rational,
+  x: Rational,
+) {
+  require is_supply_end(curve, price, false, low), is_supply_end(curve, price, true, high)
+  require low.at_most(x), x.at_most(high)
+  claim curve.earns_most(x, price)
+
+  piece_at_covers(curve, x)
+  index = curve.piece_at(x)
+  if curve.pieces[index].slope(x).at_most(price) {
+    profit_rises_to(curve, price, index, x, low)
+  } else {
+    profit_falls_from(curve, price, index, x, high)
+  }
+
+  prove every y: Rational {
+    if curve.allows(y) { curve.profit(y, price).at_most(curve.profit(x, price)) }
+  } by {
+    prove beats(curve, price, false, low, y) and beats(curve, price, true, high, y)
+  }
+}
