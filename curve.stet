@@ -179,6 +179,8 @@ pub fn Curve.cost_at(self, amount: Fraction) -> Fraction? {
 // Returns the marginal cost at this amount, or none if it's out of range. At a corner, that's the
 // slope before it. A curve of just one amount counts as level.
 pub fn Curve.slope_at(self, amount: Fraction) -> Fraction? {
+  claim (result is not none) == @allows(amount.value())
+
   @pieces[try @find_piece(amount)].slope_at(amount)
 }
 

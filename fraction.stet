@@ -24,7 +24,12 @@ internal spec fn Fraction.value(self) -> Rational {
   ratio(@numerator.value(), @denominator.value())
 }
 
-pub inline spec fn values(fractions: [Fraction]) -> [Rational] {
+pub spec fn values(fractions: [Fraction]) -> [Rational] {
+  opaque
+
+  claim result.size == fractions.size
+  claim every index in 0..fractions.size { result[index] == fractions[index].value() }
+
   fractions.map(each => each.value())
 }
 

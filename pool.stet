@@ -1,7 +1,10 @@
 // Several sources that share one load.
 
+part proofs/pool
+
 import ./curve { Curve, Offer, Range }
-import ./fraction { Fraction }
+import ./fraction { Fraction, values }
+import ./rational as laws { Rational, sum_of, sum_of_first, zero }
 
 // `curve` gives the cheapest cost of each total that the sources can meet together.
 pub type Pool { pub readonly sources: List<Curve>, pub readonly curve: Curve }
@@ -30,23 +33,64 @@ pub fn Pool.new(take sources: List<Curve>) -> Pool {
 
 // Returns the cheapest way for the sources to meet this total.
 pub fn Pool.split(self, total: Fraction) -> Split fails OutOfRange {
+  claim succeeds == @curve.allows(total.value())
+  claim if succeeds { @is_met_by(values(result.shares), total.value()) }
+  claim if succeeds { result.cost.value() == @cost_of(values(result.shares)) }
+
+  // No shift between the sources, small or large, lowers the cost.
+  claim if succeeds {
+    every other: List<Rational> {
+      if @is_met_by(other, total.value()) { result.cost.value().at_most(@cost_of(other)) }
+    }
+  }
+
+  claim if succeeds {
+    every index, source in @sources {
+      source.earns_most(result.shares[index].value(), result.price.value())
+    }
+  }
+
   price = @curve.slope_at(total) else fail OutOfRange { total, range: @curve.range() }
-  cost = @curve.cost_at(total) else panic("a total that has a slope has a cost")
-  shares = share_out(@sources.map(source => source.supply_at(price)), total)
-    else panic("the sources can supply a total at its own price")
-  Split { shares, cost, price }
+  supplies = @sources.map(source => source.supply_at(price))
+  shares = share_out(supplies, total) else panic("the sources can supply a total at its own price")
+  prove all_earn_most(self, values(shares), price.value())
+  proof one_price_is_cheapest(self, values(shares), price.value())
+  Split { shares, cost: @total_cost(shares), price }
+}
+
+fn Pool.total_cost(self, shares: [Fraction]) -> Fraction {
+  require shares.size == @sources.size
+  claim result.value() == @cost_of(values(shares))
+
+  var cost = Fraction(0)
+  for index, source in @sources {
+    invariant cost.value() == sum_of_first(index, @costs(values(shares)))
+
+    cost =
+      cost.add(source.cost_at(shares[index]) else panic("a share is within its source's range"))
+  }
+
+  cost
 }
 
 // Picks an amount from each range so that they add up to the total, or returns none if they can't.
 // Each is the same part of the way through its range, so that the order favors nobody.
 fn share_out(ranges: [Range], total: Fraction) -> List<Fraction>? {
-  least = Fraction.sum(ranges.map(range => range.low))
-  most = Fraction.sum(ranges.map(range => range.high))
+  proved require every range in ranges { range.low.value().at_most(range.high.value()) }
+  claim if result is some(shares) { is_shared_out(ranges, values(shares), total.value()) }
+
+  lows = ranges.map(range => range.low)
+  highs = ranges.map(range => range.high)
+  least = Fraction.sum(lows)
+  most = Fraction.sum(highs)
   if total.is_less_than(least) or most.is_less_than(total) { return none }
 
   room = most.sub(least)
   part = if room.is_zero() { Fraction(0) } else { total.sub(least).div(room) }
-  ranges.map(range => range.low.add(part.mul(range.high.sub(range.low))))
+  shares = ranges.map(range => range.low.add(part.mul(range.high.sub(range.low))))
+  proof part_reaches_total(least.value(), most.value(), total.value(), part.value())
+  proof equal_parts_share_out(ranges, values(lows), values(highs), values(shares), part.value())
+  shares
 }
 
 // At this price the supply jumps by `jump`, and its growth for each unit of price changes by
@@ -92,4 +136,29 @@ fn supply_changes(source: Curve) -> List<SupplyChange> {
   }
 
   changes
+}
+
+// The claims above are written in terms of these definitions, which are never compiled.
+
+// Each source has a share that it allows, and the shares add up to the total.
+spec fn Pool.is_met_by(self, shares: [Rational], total: Rational) -> Bool {
+  shares.size == @sources.size
+    and sum_of(shares) == total
+    and every index, source in @sources { source.allows(shares[index]) }
+}
+
+spec fn Pool.cost_of(self, shares: [Rational]) -> Rational {
+  require shares.size == @sources.size
+
+  sum_of(@costs(shares))
+}
+
+spec fn Pool.costs(self, shares: [Rational]) -> [Rational] {
+  opaque
+
+  require shares.size == @sources.size
+  claim result.size == shares.size
+  claim every index in 0..shares.size { result[index] == @sources[index].cost(shares[index]) }
+
+  range_list(0, shares.size).map(index => @sources[index].cost(shares[index]))
 }

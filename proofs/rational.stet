@@ -220,3 +220,82 @@ pub proof fn same_bottom(a: Int, b: Int, bottom: Int) {
   ratio_order(a, bottom, b, bottom)
   ratio_order(b, bottom, a, bottom)
 }
+
+pub proof fn sums_regroup(a: Rational, b: Rational, c: Rational, d: Rational) {
+  claim a.plus(b).plus(c.plus(d)) == a.plus(c).plus(b.plus(d))
+  claim a.minus(b).plus(c.minus(d)) == a.plus(c).minus(b.plus(d))
+  claim if a.at_most(b) and c.at_most(d) { a.plus(c).at_most(b.plus(d)) }
+
+  terms = [a, b, c, d]
+  bottom = common_bottom(terms)
+  share_a_bottom(terms)
+  (w, x) = (terms[0].top_over(bottom), terms[1].top_over(bottom))
+  (y, z) = (terms[2].top_over(bottom), terms[3].top_over(bottom))
+  same_bottom(w, x, bottom)
+  same_bottom(y, z, bottom)
+  same_bottom(w, y, bottom)
+  same_bottom(x, z, bottom)
+  same_bottom(w + x, y + z, bottom)
+  same_bottom(w - x, y - z, bottom)
+  same_bottom(w + y, x + z, bottom)
+}
+
+pub proof fn differences(a: Rational, b: Rational, c: Rational) {
+  claim b.plus(a.minus(b)) == a
+  claim b.at_most(c) == a.minus(c).at_most(a.minus(b))
+  claim b.at_most(c) == b.minus(a).at_most(c.minus(a))
+  claim b.at_most(c) == a.plus(b).at_most(a.plus(c))
+  claim a.minus(a) == zero()
+
+  terms = [a, b, c]
+  bottom = common_bottom(terms)
+  share_a_bottom(terms)
+  (x, y, z) = (terms[0].top_over(bottom), terms[1].top_over(bottom), terms[2].top_over(bottom))
+  same_bottom(x, x, bottom)
+  same_bottom(x, y, bottom)
+  same_bottom(x, z, bottom)
+  same_bottom(y, x, bottom)
+  same_bottom(z, x, bottom)
+  same_bottom(y, z, bottom)
+  same_bottom(y, x - y, bottom)
+  same_bottom(x - z, x - y, bottom)
+  same_bottom(y - x, z - x, bottom)
+  same_bottom(x + y, x + z, bottom)
+  factor_cancels(0, 1, bottom)
+}
+
+pub proof fn products_distribute(a: Rational, b: Rational, c: Rational) {
+  claim a.times(b.plus(c)) == a.times(b).plus(a.times(c))
+  claim b.plus(c).times(a) == b.times(a).plus(c.times(a))
+
+  terms = [a, b, c]
+  bottom = common_bottom(terms)
+  share_a_bottom(terms)
+  (x, y, z) = (terms[0].top_over(bottom), terms[1].top_over(bottom), terms[2].top_over(bottom))
+  same_bottom(y, z, bottom)
+  ratio_times(x, bottom, y, bottom)
+  ratio_times(x, bottom, z, bottom)
+  ratio_times(x, bottom, y + z, bottom)
+  ratio_times(y, bottom, x, bottom)
+  ratio_times(z, bottom, x, bottom)
+  ratio_times(y + z, bottom, x, bottom)
+  same_bottom(x * y, x * z, bottom * bottom)
+}
+
+// Multiplying a by `part` gives something from 0 to a.
+pub spec fn takes_part_of(part: Rational, a: Rational) -> Bool {
+  zero().at_most(part.times(a)) and part.times(a).at_most(a)
+}
+
+pub proof fn takes_part_of_any(part: Rational, a: Rational) {
+  require zero().at_most(a)
+  claim takes_part_of(part, a) == (a == zero() or 0 <= part.top <= part.bottom)
+
+  ratio_is(part, part.top, part.bottom)
+  ratio_is(a, a.top, a.bottom)
+  ratio_equality(a.top, a.bottom, 0, 1)
+  ratio_order(0, 1, a.top, a.bottom)
+  ratio_times(part.top, part.bottom, a.top, a.bottom)
+  ratio_order(0, 1, part.top * a.top, part.bottom * a.bottom)
+  ratio_order(part.top * a.top, part.bottom * a.bottom, a.top, a.bottom)
+}

@@ -1,0 +1,170 @@
+// Why a split adds up, and why no other is cheaper.
+
+part of pool
+
+spec fn is_shared_out(ranges: [Range], shares: [Rational], total: Rational) -> Bool {
+  shares.size == ranges.size
+    and sum_of(shares) == total
+    and every index, range in ranges { range.covers(shares[index]) }
+}
+
+spec fn part_way(low: Rational, high: Rational, part: Rational) -> Rational {
+  low.plus(part.times(high.minus(low)))
+}
+
+spec fn is_proper(part: Rational) -> Bool { 0 <= part.top <= part.bottom }
+
+proof fn part_reaches_total(least: Rational, most: Rational, total: Rational, part: Rational) {
+  require least.at_most(total), total.at_most(most)
+  require if most.minus(least) == zero() {
+    part == zero()
+  } else {
+    part.times(most.minus(least)) == total.minus(least)
+  }
+
+  claim is_proper(part) and part_way(least, most, part) == total
+
+  laws.differences(least, least, total)
+  laws.differences(least, total, most)
+  laws.differences(total, least, least)
+  laws.zero_laws(zero())
+  laws.takes_part_of_any(part, most.minus(least))
+}
+
+proof fn part_way_is_between(low: Rational, high: Rational, part: Rational) {
+  require low.at_most(high), is_proper(part)
+  claim low.at_most(part_way(low, high, part)) and part_way(low, high, part).at_most(high)
+
+  width = high.minus(low)
+  laws.differences(low, low, high)
+  laws.takes_part_of_any(part, width)
+  laws.zero_laws(low)
+  laws.differences(low, zero(), part.times(width))
+  laws.differences(low, part.times(width), width)
+  laws.differences(high, low, low)
+}
+
+proof fn equal_parts_add_up(
+  lows: [Rational],
+  highs: [Rational],
+  shares: [Rational],
+  part: Rational,
+  count: Int,
+) {
+  require 0 <= count <= shares.size, lows.size == shares.size, highs.size == shares.size
+  require every index in 0..shares.size {
+    shares[index] == part_way(lows[index], highs[index], part)
+  }
+
+  decreases count
+  claim sum_of_first(count, shares)
+    == part_way(sum_of_first(count, lows), sum_of_first(count, highs), part)
+
+  if count == 0 {
+    laws.differences(zero(), zero(), zero())
+    laws.zero_laws(part)
+    laws.zero_laws(zero())
+  } else {
+    equal_parts_add_up(lows, highs, shares, part, count - 1)
+    (least, most) = (sum_of_first(count - 1, lows), sum_of_first(count - 1, highs))
+    (low, high) = (lows[count - 1], highs[count - 1])
+    laws.sums_regroup(least, part.times(most.minus(least)), low, part.times(high.minus(low)))
+    laws.products_distribute(part, most.minus(least), high.minus(low))
+    laws.sums_regroup(most, least, high, low)
+  }
+}
+
+proof fn equal_parts_share_out(
+  ranges: [Range],
+  lows: [Rational],
+  highs: [Rational],
+  shares: [Rational],
+  part: Rational,
+) {
+  require is_proper(part),
+    lows.size == ranges.size,
+    highs.size == ranges.size,
+    shares.size == ranges.size
+  require every index, range in ranges {
+    lows[index] == range.low.value()
+      and highs[index] == range.high.value()
+      and lows[index].at_most(highs[index])
+      and shares[index] == part_way(lows[index], highs[index], part)
+  }
+
+  claim is_shared_out(ranges, shares, part_way(sum_of(lows), sum_of(highs), part))
+
+  equal_parts_add_up(lows, highs, shares, part, shares.size)
+  prove every index in 0..ranges.size { ranges[index].covers(shares[index]) } by {
+    part_way_is_between(lows[index], highs[index], part)
+  }
+}
+
+spec fn all_earn_most(pool: Pool, shares: [Rational], price: Rational) -> Bool {
+  shares.size == pool.sources.size
+    and every index, source in pool.sources { source.earns_most(shares[index], price) }
+}
+
+spec fn profit_of_first(pool: Pool, count: Int, shares: [Rational], price: Rational) -> Rational {
+  require shares.size == pool.sources.size, 0 <= count <= shares.size
+
+  price.times(sum_of_first(count, shares)).minus(sum_of_first(count, pool.costs(shares)))
+}
+
+proof fn profit_adds_up(pool: Pool, count: Int, shares: [Rational], price: Rational) {
+  require shares.size == pool.sources.size, 0 <= count < shares.size
+  claim profit_of_first(pool, count + 1, shares, price)
+    == profit_of_first(pool, count, shares, price)
+      .plus(pool.sources[count].profit(shares[count], price))
+
+  amount = sum_of_first(count, shares)
+  cost = sum_of_first(count, pool.costs(shares))
+  laws.products_distribute(price, amount, shares[count])
+  laws.sums_regroup(
+    price.times(amount),
+    cost,
+    price.times(shares[count]),
+    pool.costs(shares)[count],
+  )
+}
+
+proof fn earn_most_together(
+  pool: Pool,
+  count: Int,
+  shares: [Rational],
+  other: [Rational],
+  price: Rational,
+) {
+  require all_earn_most(pool, shares, price), pool.is_met_by(other, sum_of(shares))
+  require 0 <= count <= shares.size
+  decreases count
+  claim profit_of_first(pool, count, other, price)
+    .at_most(profit_of_first(pool, count, shares, price))
+
+  if count > 0 {
+    last = count - 1
+    earn_most_together(pool, last, shares, other, price)
+    profit_adds_up(pool, last, shares, price)
+    profit_adds_up(pool, last, other, price)
+    laws.sums_regroup(
+      profit_of_first(pool, last, other, price),
+      profit_of_first(pool, last, shares, price),
+      pool.sources[last].profit(other[last], price),
+      pool.sources[last].profit(shares[last], price),
+    )
+  }
+}
+
+// Every split of the same total is paid the same, so the one that earns the most costs the least.
+proof fn one_price_is_cheapest(pool: Pool, shares: [Rational], price: Rational) {
+  require all_earn_most(pool, shares, price)
+  claim every other: List<Rational> {
+    if pool.is_met_by(other, sum_of(shares)) { pool.cost_of(shares).at_most(pool.cost_of(other)) }
+  } by {
+    earn_most_together(pool, shares.size, shares, other, price)
+    pay = price.times(sum_of(shares))
+    prove profit_of_first(pool, shares.size, shares, price) == pay.minus(pool.cost_of(shares))
+    prove profit_of_first(pool, shares.size, other, price) == pay.minus(pool.cost_of(other))
+    laws.differences(pay, pool.cost_of(shares), pool.cost_of(other))
+  }
+}
