@@ -1,7 +1,7 @@
 // Convex cost curves: what each amount in a range costs, where no unit is cheaper than the one
 // before.
 
-part supply, meaning, proofs/curve, proofs/supply
+part add, supply, meaning, proofs/curve, proofs/add, proofs/supply
 
 import ./fraction { Fraction }
 import ./piece { Piece }
@@ -203,23 +203,4 @@ fn Curve.find_piece(self, amount: Fraction) -> Int? {
   }
 
   low
-}
-
-// Returns the curve of one amount that incurs both costs, such as fuel and wear. It allows the
-// amounts that both curves do, and is none if there are no such amounts.
-pub fn Curve.add(self, other: Curve) -> Curve? {
-  low = @range().low.max(other.range().low)
-  high = @range().high.min(other.range().high)
-  if low == high {
-    return Curve.fixed(low, (try @cost_at(low)).add(try other.cost_at(low)))
-  }
-
-  var sums = List<Piece>(), left = 0, right = 0
-  while left < @pieces.size and right < other.pieces.size {
-    if @pieces[left].add(other.pieces[right]) is some(sum) { sums.push(sum) }
-    if @pieces[left].end.is_at_most(other.pieces[right].end) { left += 1 } else { right += 1 }
-  }
-
-  if sums.is_empty() { return none }
-  Curve(sums) catch refusal { panic("a sum of convex curves is convex, but {refusal}") }
 }

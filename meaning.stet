@@ -8,7 +8,7 @@ internal spec fn Curve.allows(self, x: Rational) -> Bool {
 
 internal spec fn Curve.cost(self, x: Rational) -> Rational {
   opaque
-  @pieces[@piece_at(x)].cost(x)
+  @pieces[piece_at(@pieces, x)].cost(x)
 }
 
 internal spec fn Curve.profit(self, x: Rational, price: Rational) -> Rational {
@@ -27,8 +27,8 @@ internal inline spec fn Range.covers(self, x: Rational) -> Bool {
 }
 
 // The first piece that reaches x.
-spec fn Curve.piece_at(self, x: Rational) -> Int {
-  @pieces.find_where(piece => x.at_most(piece.end.value())) else @pieces.size - 1
+spec fn piece_at(pieces: [Piece], x: Rational) -> Int {
+  pieces.find_where(piece => x.at_most(piece.end.value())) else pieces.size - 1
 }
 
 // The curve has the range of these pieces, and all along each of them it has that piece's cost.
@@ -41,6 +41,11 @@ spec fn Curve.follows(self, pieces: [Piece]) -> Bool {
         if piece.covers(x) { @cost(x) == piece.cost(x) }
       }
     }
+}
+
+spec fn adds_up_at(sum: Curve, left: Curve, right: Curve, x: Rational) -> Bool {
+  sum.allows(x) == (left.allows(x) and right.allows(x))
+    and if sum.allows(x) { sum.cost(x) == left.cost(x).plus(right.cost(x)) }
 }
 
 // The pieces join up, and the slope never falls, within a piece or at a corner.

@@ -57,6 +57,16 @@ internal fn Piece.has_formula_of(self, other: Piece) -> Bool {
 
 // Returns the sum over the stretch that the two pieces share, or none if that has no width.
 internal fn Piece.add(self, other: Piece) -> Piece? {
+  spec shared_start = @start.value().max(other.start.value())
+  spec shared_end = @end.value().min(other.end.value())
+
+  claim (result is not none) == shared_start.below(shared_end)
+  claim if result is some(sum) {
+    sum.start.value() == shared_start
+      and sum.end.value() == shared_end
+      and sum.is_sum_of(self, other)
+  }
+
   start = @start.max(other.start)
   end = @end.min(other.end)
   if end.is_at_most(start) { return none }
@@ -86,4 +96,10 @@ internal spec fn Piece.slope(self, x: Rational) -> Rational {
 
 internal spec fn Piece.profit(self, x: Rational, price: Rational) -> Rational {
   price.times(x).minus(@cost(x))
+}
+
+internal spec fn Piece.is_sum_of(self, left: Piece, right: Piece) -> Bool {
+  @constant.value() == left.constant.value().plus(right.constant.value())
+    and @linear.value() == left.linear.value().plus(right.linear.value())
+    and @quadratic.value() == left.quadratic.value().plus(right.quadratic.value())
 }

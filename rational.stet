@@ -64,6 +64,14 @@ pub spec fn Rational.at_most(self, other: Rational) -> Bool {
 
 pub inline spec fn Rational.below(self, other: Rational) -> Bool { not other.at_most(self) }
 
+pub inline spec fn Rational.min(self, other: Rational) -> Rational {
+  if @at_most(other) { self } else { other }
+}
+
+pub inline spec fn Rational.max(self, other: Rational) -> Rational {
+  if @at_most(other) { other } else { self }
+}
+
 pub spec fn sum_of_first(count: Int, terms: [Rational]) -> Rational {
   require 0 <= count <= terms.size
 

@@ -23,9 +23,10 @@ proof fn pieces_agree(pieces: [Piece], early: Int, late: Int, x: Rational) {
   }
 }
 
-proof fn piece_at_covers(curve: Curve, x: Rational) {
-  require curve.allows(x)
-  claim 0 <= curve.piece_at(x) < curve.pieces.size and curve.pieces[curve.piece_at(x)].covers(x)
+proof fn piece_at_covers(pieces: [Piece], x: Rational) {
+  require is_convex(pieces)
+  require pieces[0].start.value().at_most(x), x.at_most(pieces[pieces.size - 1].end.value())
+  claim 0 <= piece_at(pieces, x) < pieces.size and pieces[piece_at(pieces, x)].covers(x)
 }
 
 proof fn cost_in_piece(curve: Curve, index: Int, x: Rational) {
@@ -37,8 +38,8 @@ proof fn cost_in_piece(curve: Curve, index: Int, x: Rational) {
     pieces_are_in_order(curve.pieces, index, curve.pieces.size - 1)
   }
 
-  piece_at_covers(curve, x)
-  pieces_agree(curve.pieces, curve.piece_at(x), index, x)
+  piece_at_covers(curve.pieces, x)
+  pieces_agree(curve.pieces, piece_at(curve.pieces, x), index, x)
   unfold curve.cost(x)
 }
 

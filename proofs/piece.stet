@@ -139,3 +139,15 @@ proof fn slope_is_reached(piece: Piece, x: Rational, slope: Rational) {
   laws.same_bottom(n * (a + a), (s - b) * d, d * d)
   laws.factor_cancels(s, d, d)
 }
+
+internal proof fn Piece.costs_add_up(self, left: Piece, right: Piece, x: Rational) {
+  require @is_sum_of(left, right)
+  claim @cost(x) == left.cost(x).plus(right.cost(x))
+
+  (a, b, c) = (left.quadratic.value(), left.linear.value(), left.constant.value())
+  (d, e, f) = (right.quadratic.value(), right.linear.value(), right.constant.value())
+  laws.products_distribute(x, a, d)
+  laws.sums_regroup(b, e, a.times(x), d.times(x))
+  laws.products_distribute(x, b.plus(a.times(x)), e.plus(d.times(x)))
+  laws.sums_regroup(c, f, x.times(b.plus(a.times(x))), x.times(e.plus(d.times(x))))
+}

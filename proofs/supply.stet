@@ -195,8 +195,8 @@ proof fn between_is_best(
   require low.at_most(x), x.at_most(high)
   claim curve.earns_most(x, price)
 
-  piece_at_covers(curve, x)
-  index = curve.piece_at(x)
+  piece_at_covers(curve.pieces, x)
+  index = piece_at(curve.pieces, x)
   if curve.pieces[index].slope(x).at_most(price) {
     profit_rises_to(curve, price, index, x, low)
   } else {
