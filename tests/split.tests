@@ -1,4 +1,5 @@
 import loadshare { Curve, Fraction, OutOfRange, Piece, Pool, Range, Split }
+import random
 import ./sketch { Fleet, amounts_in }
 
 fn straight(start: Fraction, end: Fraction, slope: Fraction) -> Curve {
@@ -94,4 +95,23 @@ fn cost_of(fleet: Fleet, shares: [Fraction]) -> Fraction? {
   }
 
   cost
+}
+
+test "a hundred sources of very different sizes are still split exactly" {
+  var rng = random.new(7), sources = List<Curve>()
+  for _ in 0..100 {
+    end = Fraction(Int(10).pow(rng.below(19)), 1_000_003)
+    linear = Fraction(rng.below(2000) - 1000, 100)
+    quadratic = Fraction(rng.below(4) * rng.below(100_000), 7919).div(end)
+    sources.push(Curve([Piece { start: "0", end, linear, quadratic }]))
+  }
+
+  pool = Pool(sources)
+  expect Pool(sources.reversed()).curve == pool.curve
+  expect pool.curve.range().high == Fraction.sum(sources.map(source => source.range().high))
+  for piece in pool.curve.pieces.chunks(20).map(pieces => pieces[0]) {
+    total = piece.start.add(piece.end).div("2")
+    split = pool.split(total)
+    expect Fraction.sum(split.shares) == total and pool.curve.cost_at(total) == split.cost
+  }
 }
