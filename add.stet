@@ -32,11 +32,9 @@ fn add_pieces(left: Curve, right: Curve) -> List<Piece> {
 
   var sums = List<Piece>(), i = 0, j = 0
   while i < left.pieces.size and j < right.pieces.size {
-    invariant 0 <= i <= left.pieces.size and 0 <= j <= right.pieces.size
     invariant reached(sums, left, right) == corner(left, i).max(corner(right, j))
     invariant reached(sums, left, right).at_most(shared_high(left, right))
     invariant sums.size == 0 or sums[0].start.value() == shared_low(left, right)
-    invariant every sum in sums { adds_two_pieces(sum, left, right) }
 
     proof piece_is_between_corners(left, i)
     proof piece_is_between_corners(right, j)

@@ -148,7 +148,6 @@ pub fn Fraction.is_at_most(self, other: Fraction) -> Bool {
 pub fn Fraction.is_zero(self) -> Bool {
   claim result == (@value() == zero())
 
-  proof laws.ratio_equality(@numerator.value(), @denominator.value(), 0, 1)
   @numerator.is_zero()
 }
 

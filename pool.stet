@@ -53,6 +53,8 @@ pub fn Pool.split(self, total: Fraction) -> Split fails OutOfRange {
   price = @curve.slope_at(total) else fail OutOfRange { total, range: @curve.range() }
   supplies = @sources.map(source => source.supply_at(price))
   shares = share_out(supplies, total) else panic("the sources can supply a total at its own price")
+
+  // Each source is at its best at one price, which is what makes the split the cheapest.
   prove all_earn_most(self, values(shares), price.value())
   proof one_price_is_cheapest(self, values(shares), price.value())
   Split { shares, cost: @total_cost(shares), price }

@@ -40,7 +40,6 @@ fn Curve.count_paying_pieces(self, price: Fraction, takes_ties: Bool) -> Size {
 
   var low = 0, high = @pieces.size
   while low < high {
-    invariant 0 <= low <= high <= @pieces.size
     invariant low == 0 or pays_to_end(@pieces[low - 1], price.value(), takes_ties)
     invariant high == @pieces.size or not pays_to_end(@pieces[high], price.value(), takes_ties)
 

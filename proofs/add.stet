@@ -46,11 +46,8 @@ proof fn is_sum_of_two_pieces(sum: Piece, left: Curve, right: Curve, i: Int, j: 
     if sum.covers(x) { sum.cost(x) == left.cost(x).plus(right.cost(x)) }
   } by {
     cost_in_piece(left, i, x)
-    cost_in_piece(right, j, x)
     sum.costs_add_up(left.pieces[i], right.pieces[j], x)
   }
-
-  unfold adds_two_pieces(sum, left, right)
 }
 
 proof fn sums_of_pieces_add_up(sum: Curve, pieces: [Piece], left: Curve, right: Curve) {
@@ -59,12 +56,6 @@ proof fn sums_of_pieces_add_up(sum: Curve, pieces: [Piece], left: Curve, right: 
   require pieces[pieces.size - 1].end.value() == shared_high(left, right)
   require every piece in pieces { adds_two_pieces(piece, left, right) }
   claim every x: Rational { adds_up_at(sum, left, right, x) } by {
-    if sum.allows(x) {
-      index = piece_at(pieces, x)
-      piece_at_covers(pieces, x)
-      unfold adds_two_pieces(pieces[index], left, right)
-    }
+    if sum.allows(x) { piece_at_covers(pieces, x) }
   }
-
-  prove is_convex(pieces)
 }

@@ -18,7 +18,6 @@ proof fn pieces_agree(pieces: [Piece], early: Int, late: Int, x: Rational) {
 
   if early < late {
     pieces_are_in_order(pieces, early, late)
-    if early < late - 1 { pieces_are_in_order(pieces, early, late - 1) }
     pieces_agree(pieces, early, late - 1, x)
   }
 }
@@ -38,9 +37,7 @@ proof fn cost_in_piece(curve: Curve, index: Int, x: Rational) {
     pieces_are_in_order(curve.pieces, index, curve.pieces.size - 1)
   }
 
-  piece_at_covers(curve.pieces, x)
   pieces_agree(curve.pieces, piece_at(curve.pieces, x), index, x)
-  unfold curve.cost(x)
 }
 
 spec fn is_part_of(piece: Piece, whole: Piece) -> Bool {

@@ -23,7 +23,5 @@ proof fn parts_compare(x: Fraction, y: Fraction) {
   claim x.value().at_most(y.value()) == (a * d <= c * b)
   claim y.value().at_most(x.value()) == (c * b <= a * d)
 
-  laws.ratio_equality(a, b, c, d)
   laws.ratio_order(a, b, c, d)
-  laws.ratio_order(c, d, a, b)
 }

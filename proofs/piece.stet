@@ -62,8 +62,6 @@ proof fn gain_in_integers(d: Int, a: Int, b: Int, c: Int, p: Int, x: Int, y: Int
   claim if p * d <= first {
     gain <= 0 and if x < y and p * d < last { gain < 0 }
   }
-
-  prove 2 * gain == (y - x) * (2 * p * d - first - last)
 }
 
 // From x up to y, the slope doesn't fall. The profit rises while the slope is under the price, and

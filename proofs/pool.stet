@@ -27,7 +27,6 @@ proof fn part_reaches_total(least: Rational, most: Rational, total: Rational, pa
   laws.differences(least, least, total)
   laws.differences(least, total, most)
   laws.differences(total, least, least)
-  laws.zero_laws(zero())
   laws.takes_part_of_any(part, most.minus(least))
 }
 
@@ -36,7 +35,6 @@ proof fn part_way_is_between(low: Rational, high: Rational, part: Rational) {
   claim low.at_most(part_way(low, high, part)) and part_way(low, high, part).at_most(high)
 
   width = high.minus(low)
-  laws.differences(low, low, high)
   laws.takes_part_of_any(part, width)
   laws.zero_laws(low)
   laws.differences(low, zero(), part.times(width))
@@ -61,9 +59,7 @@ proof fn equal_parts_add_up(
     == part_way(sum_of_first(count, lows), sum_of_first(count, highs), part)
 
   if count == 0 {
-    laws.differences(zero(), zero(), zero())
     laws.zero_laws(part)
-    laws.zero_laws(zero())
   } else {
     equal_parts_add_up(lows, highs, shares, part, count - 1)
     (least, most) = (sum_of_first(count - 1, lows), sum_of_first(count - 1, highs))
@@ -163,8 +159,6 @@ proof fn one_price_is_cheapest(pool: Pool, shares: [Rational], price: Rational) 
   } by {
     earn_most_together(pool, shares.size, shares, other, price)
     pay = price.times(sum_of(shares))
-    prove profit_of_first(pool, shares.size, shares, price) == pay.minus(pool.cost_of(shares))
-    prove profit_of_first(pool, shares.size, other, price) == pay.minus(pool.cost_of(other))
     laws.differences(pay, pool.cost_of(shares), pool.cost_of(other))
   }
 }

@@ -10,13 +10,7 @@ proof fn gcd_divides(a: Int, b: Int) {
   claim a == a / gcd(a, b) * gcd(a, b) and b == b / gcd(a, b) * gcd(a, b)
 
   unfold gcd(a, b)
-  if b > 0 {
-    gcd_divides(b, a % b)
-    common = gcd(a, b)
-    quotient = a / b * (b / common) + a % b / common
-    prove a == quotient * common
-    division_is_unique(a, common, quotient, 0)
-  }
+  if b > 0 { gcd_divides(b, a % b) }
 }
 
 proof fn gcd_scales(a: Int, b: Int, factor: Int) {
@@ -24,12 +18,7 @@ proof fn gcd_scales(a: Int, b: Int, factor: Int) {
   decreases b
   claim gcd(a * factor, b * factor) == gcd(a, b) * factor
 
-  unfold gcd(a, b)
-  unfold gcd(a * factor, b * factor)
-  if b > 0 {
-    gcd_scales(b, a % b, factor)
-    division_is_unique(a * factor, b * factor, a / b, a % b * factor)
-  }
+  if b > 0 { gcd_scales(b, a % b, factor) }
 }
 
 proof fn dividing_reduces(top: Int, bottom: Int, common: Int) {
@@ -40,17 +29,13 @@ proof fn dividing_reduces(top: Int, bottom: Int, common: Int) {
   size = max(top, -top)
   gcd_divides(size, bottom)
   gcd_scales(size / common, bottom / common, common)
-  prove top == top / common * common
   prove max(top / common, -(top / common)) == size / common
-  prove gcd(size / common, bottom / common) == 1
 }
 
 proof fn has_one_form(a: Rational, b: Rational) {
   require a.top * b.bottom == b.top * a.bottom
   claim a == b
 
-  unfold is_reduced(a.top, a.bottom)
-  unfold is_reduced(b.top, b.bottom)
   gcd_scales(max(a.top, -a.top), a.bottom, b.bottom)
   gcd_scales(max(b.top, -b.top), b.bottom, a.bottom)
   prove max(a.top, -a.top) * b.bottom == max(b.top, -b.top) * a.bottom
@@ -69,8 +54,6 @@ pub proof fn ratio_is(a: Rational, top: Int, bottom: Int) {
 pub proof fn ratio_order(a: Int, b: Int, c: Int, d: Int) {
   require b > 0, d > 0
   claim ratio(a, b).at_most(ratio(c, d)) == (a * d <= c * b)
-
-  unfold ratio(a, b).at_most(ratio(c, d))
 }
 
 pub proof fn ratio_equality(a: Int, b: Int, c: Int, d: Int) {
@@ -86,7 +69,6 @@ pub proof fn ratio_plus(a: Int, b: Int, c: Int, d: Int) {
 
   x = ratio(a, b)
   y = ratio(c, d)
-  unfold x.plus(y)
   ratio_equality(x.top * y.bottom + y.top * x.bottom, x.bottom * y.bottom, a * d + c * b, b * d)
 }
 
@@ -96,7 +78,6 @@ pub proof fn ratio_minus(a: Int, b: Int, c: Int, d: Int) {
 
   x = ratio(a, b)
   y = ratio(c, d)
-  unfold x.minus(y)
   ratio_equality(x.top * y.bottom - y.top * x.bottom, x.bottom * y.bottom, a * d - c * b, b * d)
 }
 
@@ -106,7 +87,6 @@ pub proof fn ratio_times(a: Int, b: Int, c: Int, d: Int) {
 
   x = ratio(a, b)
   y = ratio(c, d)
-  unfold x.times(y)
   ratio_equality(x.top * y.top, x.bottom * y.bottom, a * c, b * d)
 }
 
@@ -138,18 +118,12 @@ pub proof fn order_is_total(a: Rational, b: Rational) {
   claim a.at_most(b) or b.at_most(a)
   claim (a.at_most(b) and b.at_most(a)) == (a == b)
 
-  unfold a.at_most(b)
-  unfold b.at_most(a)
   if a.top * b.bottom == b.top * a.bottom { has_one_form(a, b) }
 }
 
 pub proof fn order_is_transitive(a: Rational, b: Rational, c: Rational) {
   about a.at_most(b), b.at_most(c)
   claim if a.at_most(b) and b.at_most(c) { a.at_most(c) }
-
-  unfold a.at_most(b)
-  unfold b.at_most(c)
-  unfold a.at_most(c)
 }
 
 // Sums and products.
@@ -160,7 +134,6 @@ pub proof fn zero_laws(a: Rational) {
   ratio_is(a, a.top, a.bottom)
   ratio_plus(a.top, a.bottom, 0, 1)
   ratio_times(a.top, a.bottom, 0, 1)
-  ratio_times(0, 1, a.top, a.bottom)
   ratio_equality(0, a.bottom, 0, 1)
 }
 
@@ -183,15 +156,7 @@ proof fn divides_common_bottom(terms: [Rational], index: Int) {
   require 0 <= index < terms.size
   claim common_bottom(terms) == common_bottom(terms) / terms[index].bottom * terms[index].bottom
 
-  unfold common_bottom(terms)
-  rest = common_bottom(terms[1..])
-  if index == 0 {
-    division_is_unique(common_bottom(terms), terms[0].bottom, rest, 0)
-  } else {
-    divides_common_bottom(terms[1..], index - 1)
-    quotient = terms[0].bottom * (rest / terms[index].bottom)
-    division_is_unique(common_bottom(terms), terms[index].bottom, quotient, 0)
-  }
+  if index > 0 { divides_common_bottom(terms[1..], index - 1) }
 }
 
 pub proof fn share_a_bottom(terms: [Rational]) {
@@ -201,7 +166,6 @@ pub proof fn share_a_bottom(terms: [Rational]) {
     terms[index] == ratio(terms[index].top_over(bottom), bottom)
   } by {
     divides_common_bottom(terms, index)
-    unfold terms[index].top_over(bottom)
     ratio_is(terms[index], terms[index].top_over(bottom), bottom)
   }
 }
@@ -218,7 +182,6 @@ pub proof fn same_bottom(a: Int, b: Int, bottom: Int) {
   ratio_minus(a, bottom, b, bottom)
   ratio_equality(a * bottom - b * bottom, bottom * bottom, a - b, bottom)
   ratio_order(a, bottom, b, bottom)
-  ratio_order(b, bottom, a, bottom)
 }
 
 pub proof fn sums_regroup(a: Rational, b: Rational, c: Rational, d: Rational) {
@@ -276,9 +239,6 @@ pub proof fn products_distribute(a: Rational, b: Rational, c: Rational) {
   ratio_times(x, bottom, y, bottom)
   ratio_times(x, bottom, z, bottom)
   ratio_times(x, bottom, y + z, bottom)
-  ratio_times(y, bottom, x, bottom)
-  ratio_times(z, bottom, x, bottom)
-  ratio_times(y + z, bottom, x, bottom)
   same_bottom(x * y, x * z, bottom * bottom)
 }
 

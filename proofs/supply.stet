@@ -21,7 +21,6 @@ proof fn profit_rises_to(curve: Curve, price: Rational, index: Int, x: Rational,
   if start.at_most(y) {
     cost_in_piece(curve, index, y)
     piece.is_convex_between(price, y, x)
-    piece.is_convex_between(price, start, y)
   } else {
     before = curve.pieces[index - 1]
     cost_in_piece(curve, index, start)
@@ -49,7 +48,6 @@ proof fn profit_falls_from(curve: Curve, price: Rational, index: Int, x: Rationa
   if y.at_most(end) {
     cost_in_piece(curve, index, y)
     piece.is_convex_between(price, x, y)
-    piece.is_convex_between(price, y, end)
   } else {
     after = curve.pieces[index + 1]
     prove continues(piece, after)
@@ -174,14 +172,8 @@ proof fn best_amounts_lie_between(curve: Curve, price: Rational, low: Rational, 
   claim every x: Rational {
     (low.at_most(x) and x.at_most(high)) == curve.earns_most(x, price)
   } by {
-    if low.at_most(x) and x.at_most(high) {
-      between_is_best(curve, price, low, high, x)
-    } else if curve.allows(x) {
-      prove beats(curve, price, false, low, x) and beats(curve, price, true, high, x)
-    }
+    if low.at_most(x) and x.at_most(high) { between_is_best(curve, price, low, high, x) }
   }
-
-  prove beats(curve, price, false, low, high) and beats(curve, price, true, high, low)
 }
 
 proof fn between_is_best(
@@ -201,11 +193,5 @@ proof fn between_is_best(
     profit_rises_to(curve, price, index, x, low)
   } else {
     profit_falls_from(curve, price, index, x, high)
-  }
-
-  prove every y: Rational {
-    if curve.allows(y) { curve.profit(y, price).at_most(curve.profit(x, price)) }
-  } by {
-    prove beats(curve, price, false, low, y) and beats(curve, price, true, high, y)
   }
 }
