@@ -62,6 +62,9 @@ proof fn gain_in_integers(d: Int, a: Int, b: Int, c: Int, p: Int, x: Int, y: Int
   claim if p * d <= first {
     gain <= 0 and if x < y and p * d < last { gain < 0 }
   }
+
+  // The mean slope is halfway between the first and the last.
+  prove 2 * gain == (y - x) * (2 * p * d - first - last)
 }
 
 // From x up to y, the slope doesn't fall. The profit rises while the slope is under the price, and
