@@ -46,12 +46,12 @@ A description that isn't a convex curve fails with a `Refusal`, which gives the 
 
 **Numbers.** Where a `Fraction` is expected, write a literal such as `"2.5"` or `"100/3"`. At run time, use `Fraction(5)`, `Fraction(100, 3)`, `Fraction.read(text)` or `Fraction.from_float(x)`. A fraction has `add`, `sub`, `mul`, `div`, `compare`, `to_fixed(places)` and `to_float()`, and prints exactly.
 
-**Speed.** Pooling takes one sort and one pass, and a split one pass over the sources. But exact numbers get longer as more different quadratic terms overlap. With five-digit terms that all differ, 100 sources pooled in 0.02 s, and 1,000 in 2.5 s, where a split took 0.3 s. With only straight pieces, 100,000 pooled in 0.2 s.
+**Speed.** Pooling takes one sort and one pass, and a split one pass over the sources. But exact numbers get longer as more different quadratic terms overlap. With five-digit terms that all differ, 100 sources pooled in 0.02 s, and 1,000 in 2.5 s, where a split took 0.7 s. With only straight pieces, 100,000 pooled in 0.2 s.
 
 ## What's proved
 These hold for every call that returns.
 - A split's shares add up exactly to the total, and each is within its source's range. Its `cost` is what those shares cost, and no other way of meeting the total costs less. Each share earns its source the most at the split's `price`.
-- No curve's slope ever falls. `Curve(pieces)` accepts exactly the descriptions whose pieces run forward, join up and have no fall in slope, and a refusal names a real fault of the first bad piece, at its amount. The other ways of making a curve from pieces go through the same check on every call.
+- No curve's slope ever falls. `Curve(pieces)` accepts a lone piece of one amount, and otherwise exactly the descriptions whose pieces run forward, join up and have no fall in slope. A refusal names a real fault of the first bad piece, at its amount. The other ways of making a curve from pieces go through the same check on every call.
 - A curve made by `Curve(pieces)` has those pieces' range, and `cost_at` gives their costs.
 - `supply_at` returns exactly the amounts that earn the most at the price.
 - A sum of two curves allows exactly the amounts that both do, and costs what the two cost together.
