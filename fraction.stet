@@ -7,6 +7,7 @@ import big { Integer }
 import decimal
 import system
 import type_parts { Nothing }
+import ./divisor { greatest_common_divisor }
 import ./rational as laws { Rational, ratio, signed_ratio, sum_of, sum_of_first, zero }
 
 // Without a limit, text as short as "1e99999999999" would fill the memory. Every float is within
@@ -46,7 +47,7 @@ pub fn Fraction.of_integers(numerator: Integer, denominator: Integer) -> Fractio
 
   common = Integer.from_sign_and_magnitude(
     denominator.negative,
-    numerator.magnitude.gcd(denominator.magnitude),
+    greatest_common_divisor(numerator.magnitude, denominator.magnitude),
   )
 
   top = divide_exactly(numerator, common)

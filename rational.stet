@@ -6,21 +6,13 @@
 
 part proofs/rational
 
+import ./divisor { gcd, gcd_divides, gcd_scales }
+
 pub spec data Rational { top: Int, bottom: Int } where bottom > 0 and is_reduced(top, bottom)
 
 spec fn is_reduced(top: Int, bottom: Int) -> Bool {
   opaque
   bottom > 0 and gcd(max(top, -top), bottom) == 1
-}
-
-spec fn gcd(a: Int, b: Int) -> Int {
-  opaque
-
-  require a >= 0, b >= 0
-  decreases b
-  claim result >= 0 and (result > 0) == (a > 0 or b > 0)
-
-  if b == 0 { a } else { gcd(b, a % b) }
 }
 
 pub spec fn ratio(top: Int, bottom: Int) -> Rational {

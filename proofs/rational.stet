@@ -4,23 +4,6 @@ part of rational
 
 // Equal ratios have the same lowest terms.
 
-proof fn gcd_divides(a: Int, b: Int) {
-  require a >= 0, b >= 0, a > 0 or b > 0
-  decreases b
-  claim a == a / gcd(a, b) * gcd(a, b) and b == b / gcd(a, b) * gcd(a, b)
-
-  unfold gcd(a, b)
-  if b > 0 { gcd_divides(b, a % b) }
-}
-
-proof fn gcd_scales(a: Int, b: Int, factor: Int) {
-  require a >= 0, b >= 0, factor > 0
-  decreases b
-  claim gcd(a * factor, b * factor) == gcd(a, b) * factor
-
-  if b > 0 { gcd_scales(b, a % b, factor) }
-}
-
 proof fn dividing_reduces(top: Int, bottom: Int, common: Int) {
   require bottom > 0, common == gcd(max(top, -top), bottom)
   claim bottom / common > 0 and is_reduced(top / common, bottom / common)
