@@ -8,7 +8,7 @@ import decimal
 import system
 import type_parts { Nothing }
 import ./divisor { greatest_common_divisor }
-import ./rational as laws { Rational, ratio, signed_ratio, sum_of, sum_of_first, zero }
+import ./rational as laws { Rational, is_reduced, ratio, signed_ratio, sum_of, sum_of_first, zero }
 
 // Without a limit, text as short as "1e99999999999" would fill the memory. Every float is within
 // it.
@@ -17,12 +17,22 @@ const max_exponent = 5_000
 // A fraction is kept in its lowest terms, so `==` compares values.
 pub type Fraction { pub readonly numerator: Integer, pub readonly denominator: Integer }
   claim @denominator.value() > 0
+  claim is_reduced(@numerator.value(), @denominator.value())
 
 Fraction is Equal
 
 // The number that the fraction stands for, for claims to use.
 internal spec fn Fraction.value(self) -> Rational {
   ratio(@numerator.value(), @denominator.value())
+}
+
+pub proof fn Fraction.equals_by_value(self, other: Fraction) {
+  claim (self == other) == (@value() == other.value())
+
+  laws.ratio_of_reduced(@numerator.value(), @denominator.value())
+  laws.ratio_of_reduced(other.numerator.value(), other.denominator.value())
+  @numerator.equals_by_value(other.numerator)
+  @denominator.equals_by_value(other.denominator)
 }
 
 pub spec fn values(fractions: [Fraction]) -> [Rational] {
@@ -50,18 +60,25 @@ pub fn Fraction.of_integers(numerator: Integer, denominator: Integer) -> Fractio
     greatest_common_divisor(numerator.magnitude, denominator.magnitude),
   )
 
+  proof laws.common_factor_divides(numerator.value(), denominator.value(), common.value())
   top = divide_exactly(numerator, common)
   bottom = divide_exactly(denominator, common)
+  proof laws.quotients_are_reduced(
+    numerator.value(),
+    denominator.value(),
+    common.value(),
+    top.value(),
+    bottom.value(),
+  )
   proof laws.factor_cancels(top.value(), bottom.value(), common.value())
   Fraction { numerator: top, denominator: bottom }
 }
 
 fn divide_exactly(number: Integer, factor: Integer) -> Integer {
-  claim factor.value() != 0 and result.value() * factor.value() == number.value()
+  proved require factor.value() != 0 and number.value() % factor.value() == 0
+  claim result.value() * factor.value() == number.value()
 
-  division = number.div_rem_truncated(factor) else panic("a common factor isn't 0")
-  if not division.remainder.is_zero() { panic("a common factor leaves no remainder") }
-  division.quotient
+  (number.div_rem_truncated(factor) else panic("a common factor isn't 0")).quotient
 }
 
 pub fn Fraction.add(self, other: Fraction) -> Fraction {

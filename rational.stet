@@ -10,7 +10,7 @@ import ./divisor { gcd, gcd_divides, gcd_scales }
 
 pub spec data Rational { top: Int, bottom: Int } where bottom > 0 and is_reduced(top, bottom)
 
-spec fn is_reduced(top: Int, bottom: Int) -> Bool {
+pub spec fn is_reduced(top: Int, bottom: Int) -> Bool {
   opaque
   bottom > 0 and gcd(max(top, -top), bottom) == 1
 }

@@ -15,6 +15,36 @@ proof fn dividing_reduces(top: Int, bottom: Int, common: Int) {
   prove max(top / common, -(top / common)) == size / common
 }
 
+// The greatest common divisor, with the sign that makes the bottom positive.
+pub spec fn common_factor(top: Int, bottom: Int) -> Int {
+  size = gcd(max(top, -top), max(bottom, -bottom))
+  if bottom < 0 { -size } else { size }
+}
+
+pub proof fn common_factor_divides(top: Int, bottom: Int, common: Int) {
+  require bottom != 0, common == common_factor(top, bottom)
+  claim common != 0 and top % common == 0 and bottom % common == 0
+
+  gcd_divides(max(top, -top), max(bottom, -bottom))
+}
+
+pub proof fn quotients_are_reduced(top: Int, bottom: Int, common: Int, a: Int, b: Int) {
+  require bottom != 0, common == common_factor(top, bottom)
+  require a * common == top, b * common == bottom
+  claim b > 0 and is_reduced(a, b)
+
+  size = max(common, -common)
+  prove max(top, -top) == max(a, -a) * size and max(bottom, -bottom) == b * size
+  gcd_scales(max(a, -a), b, size)
+}
+
+pub proof fn ratio_of_reduced(top: Int, bottom: Int) {
+  require bottom > 0, is_reduced(top, bottom)
+  claim ratio(top, bottom).top == top and ratio(top, bottom).bottom == bottom
+
+  has_one_form(ratio(top, bottom), Rational { top, bottom })
+}
+
 proof fn has_one_form(a: Rational, b: Rational) {
   require a.top * b.bottom == b.top * a.bottom
   claim a == b
