@@ -1,7 +1,7 @@
 // Convex cost curves: what each amount in a range costs, where no unit is cheaper than the one
 // before.
 
-part add, supply, meaning, proofs/curve, proofs/add, proofs/supply
+part add, supply, meaning, proofs/curve, proofs/equal, proofs/add, proofs/supply
 
 import ./fraction { Fraction }
 import ./piece { Piece }
@@ -40,8 +40,15 @@ Refusal is Shown {
 // never have the same formula, and a curve of just one amount has a constant one.
 pub type Curve { pub readonly pieces: List<Piece> } where pieces.size > 0
   claim is_convex(@pieces)
+  claim is_merged(@pieces)
 
 Curve is Equal
+
+pub proof fn Curve.equals_by_costs(self, other: Curve) {
+  claim (self == other) == @costs_the_same_as(other)
+
+  if @costs_the_same_as(other) { same_costs_have_same_pieces(self, other) }
+}
 
 // Each piece has to start at the amount and the cost at which the one before it ends. A piece may
 // end where it starts only if it's the whole curve.
@@ -129,8 +136,8 @@ fn find_fault(pieces: [Piece], index: Size) -> Refusal? {
 }
 
 fn merge_neighbors(pieces: [Piece]) -> List<Piece> {
-  proved require is_convex(pieces)
-  claim is_convex(result)
+  proved require is_convex(pieces) and all_have_width(pieces)
+  claim is_convex(result) and all_have_width(result) and neighbors_differ(result)
   claim result[0].start == pieces[0].start
     and result[result.size - 1].end == pieces[pieces.size - 1].end
   claim every piece in pieces { is_within(piece, result) }
@@ -142,9 +149,10 @@ fn merge_neighbors(pieces: [Piece]) -> List<Piece> {
       is_convex(merged)
         and merged[0].start == pieces[0].start
         and merged[merged.size - 1].end == pieces[index - 1].end
-        and merged[merged.size - 1].has_formula_of(pieces[index - 1])
+        and merged[merged.size - 1].shares_formula(pieces[index - 1])
     }
 
+    invariant all_have_width(merged) and neighbors_differ(merged)
     invariant every done in 0..index { is_within(pieces[done], merged) }
 
     spec before = merged

@@ -73,6 +73,18 @@ test "curves with the same costs are equal, however they were described" {
   expect Curve([Piece { ..ramp("3", "3"), quadratic: "-1" }]) == Curve.fixed("3", "-3")
 }
 
+test "cutting its pieces in two doesn't change a curve" (sketch: Sketch) {
+  if sketch.stretches.is_empty() { return }
+
+  var halves = List<Piece>()
+  for piece in sketch.pieces() {
+    middle = piece.start.add(piece.end).div("2")
+    halves.extend([Piece { ..piece, end: middle }, Piece { ..piece, start: middle }])
+  }
+
+  expect Curve(halves) == sketch.curve()
+}
+
 test "a refusal says where the curve went wrong" {
   expect "{Refusal.slope_falls("12.5")}" == "the slope falls at 12.5"
   expect "{Refusal.cost_jumps("1/3")}" == "the cost jumps at 1/3"

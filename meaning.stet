@@ -2,8 +2,12 @@
 
 part of curve
 
+internal inline spec fn Curve.low(self) -> Rational { @pieces[0].start.value() }
+
+internal inline spec fn Curve.high(self) -> Rational { @pieces[@pieces.size - 1].end.value() }
+
 internal spec fn Curve.allows(self, x: Rational) -> Bool {
-  @pieces[0].start.value().at_most(x) and x.at_most(@pieces[@pieces.size - 1].end.value())
+  @low().at_most(x) and x.at_most(@high())
 }
 
 internal spec fn Curve.cost(self, x: Rational) -> Rational {
@@ -43,6 +47,12 @@ spec fn Curve.follows(self, pieces: [Piece]) -> Bool {
     }
 }
 
+internal spec fn Curve.costs_the_same_as(self, other: Curve) -> Bool {
+  every x: Rational {
+    @allows(x) == other.allows(x) and if @allows(x) { @cost(x) == other.cost(x) }
+  }
+}
+
 spec fn adds_up_at(sum: Curve, left: Curve, right: Curve, x: Rational) -> Bool {
   sum.allows(x) == (left.allows(x) and right.allows(x))
     and if sum.allows(x) { sum.cost(x) == left.cost(x).plus(right.cost(x)) }
@@ -64,6 +74,23 @@ spec fn continues(before: Piece, after: Piece) -> Bool {
   after.start.value() == join
     and after.cost(join) == before.cost(join)
     and before.slope(join).at_most(after.slope(join))
+}
+
+// There's no shorter list of pieces with the same costs, and a single amount has a constant cost.
+spec fn is_merged(pieces: [Piece]) -> Bool {
+  if is_one_amount(pieces) {
+    pieces[0].linear.value() == zero() and pieces[0].quadratic.value() == zero()
+  } else {
+    all_have_width(pieces) and neighbors_differ(pieces)
+  }
+}
+
+spec fn all_have_width(pieces: [Piece]) -> Bool {
+  every piece in pieces { piece.start.value().below(piece.end.value()) }
+}
+
+spec fn neighbors_differ(pieces: [Piece]) -> Bool {
+  every index in 1..pieces.size { not pieces[index - 1].shares_formula(pieces[index]) }
 }
 
 // What a description needs in order to be accepted.

@@ -52,6 +52,11 @@ internal fn Piece.amount_at_slope(self, slope: Fraction) -> Fraction {
 }
 
 internal fn Piece.has_formula_of(self, other: Piece) -> Bool {
+  claim result == @shares_formula(other)
+
+  proof @constant.equals_by_value(other.constant)
+  proof @linear.equals_by_value(other.linear)
+  proof @quadratic.equals_by_value(other.quadratic)
   @constant == other.constant and @linear == other.linear and @quadratic == other.quadratic
 }
 
@@ -96,6 +101,12 @@ internal spec fn Piece.slope(self, x: Rational) -> Rational {
 
 internal spec fn Piece.profit(self, x: Rational, price: Rational) -> Rational {
   price.times(x).minus(@cost(x))
+}
+
+internal spec fn Piece.shares_formula(self, other: Piece) -> Bool {
+  @constant.value() == other.constant.value()
+    and @linear.value() == other.linear.value()
+    and @quadratic.value() == other.quadratic.value()
 }
 
 internal spec fn Piece.is_sum_of(self, left: Piece, right: Piece) -> Bool {

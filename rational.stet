@@ -4,7 +4,7 @@
 // arithmetic is opaque, so that other proofs go by the laws in proofs/rational.stet, and never have
 // to multiply out denominators.
 
-part proofs/rational
+part proofs/rational, proofs/algebra
 
 import ./divisor { gcd, gcd_divides, gcd_scales }
 
@@ -47,6 +47,31 @@ pub spec fn Rational.minus(self, other: Rational) -> Rational {
 pub spec fn Rational.times(self, other: Rational) -> Rational {
   opaque
   ratio(@top * other.top, @bottom * other.bottom)
+}
+
+pub spec fn Rational.divided_by(self, other: Rational) -> Rational {
+  opaque
+
+  claim if other != zero() { result.times(other) == self }
+
+  proof ratio_is(self, @top, @bottom)
+  proof ratio_is(other, other.top, other.bottom)
+  proof ratio_equality(other.top, other.bottom, 0, 1)
+
+  if other.top == 0 { return zero() }
+  proof ratio_quotient(@top, @bottom, other.top, other.bottom)
+  signed_ratio(@top * other.bottom, @bottom * other.top)
+}
+
+pub spec fn halfway(a: Rational, b: Rational) -> Rational {
+  opaque
+
+  claim result.plus(result) == a.plus(b)
+
+  sum = a.plus(b)
+  proof same_bottom(sum.top, sum.top, 2 * sum.bottom)
+  proof ratio_is(sum, 2 * sum.top, 2 * sum.bottom)
+  ratio(sum.top, 2 * sum.bottom)
 }
 
 pub spec fn Rational.at_most(self, other: Rational) -> Bool {

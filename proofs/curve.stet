@@ -41,7 +41,7 @@ proof fn cost_in_piece(curve: Curve, index: Int, x: Rational) {
 }
 
 spec fn is_part_of(piece: Piece, whole: Piece) -> Bool {
-  whole.has_formula_of(piece)
+  whole.shares_formula(piece)
     and whole.start.value().at_most(piece.start.value())
     and piece.end.value().at_most(whole.end.value())
 }

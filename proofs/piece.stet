@@ -152,3 +152,58 @@ internal proof fn Piece.costs_add_up(self, left: Piece, right: Piece, x: Rationa
   laws.products_distribute(x, b.plus(a.times(x)), e.plus(d.times(x)))
   laws.sums_regroup(c, f, x.times(b.plus(a.times(x))), x.times(e.plus(d.times(x))))
 }
+
+// The slope of the chord from x to y.
+internal spec fn Piece.mean_slope(self, x: Rational, y: Rational) -> Rational {
+  @linear.value().plus(@quadratic.value().times(x.plus(y)))
+}
+
+internal proof fn Piece.cost_rises_by(self, x: Rational, y: Rational) {
+  claim @cost(y).minus(@cost(x)).equals(y.minus(x).times(@mean_slope(x, y)))
+
+  laws.as_integers([x, y, @quadratic.value()], [@linear.value()], [@constant.value()])
+}
+
+internal proof fn Piece.three_costs_settle(
+  self,
+  other: Piece,
+  x: Rational,
+  y: Rational,
+  z: Rational,
+) {
+  require x.below(y), y.below(z)
+  require @cost(x) == other.cost(x), @cost(y) == other.cost(y), @cost(z) == other.cost(z)
+  claim @shares_formula(other)
+
+  prove @mean_slope(x, y) == other.mean_slope(x, y) by {
+    @cost_rises_by(x, y)
+    other.cost_rises_by(x, y)
+    laws.width_cancels(x, y, @mean_slope(x, y), other.mean_slope(x, y))
+  }
+
+  prove @mean_slope(x, z) == other.mean_slope(x, z) by {
+    @cost_rises_by(x, z)
+    other.cost_rises_by(x, z)
+    laws.width_cancels(x, z, @mean_slope(x, z), other.mean_slope(x, z))
+  }
+
+  (a, b, c) = (@quadratic.value(), @linear.value(), @constant.value())
+  (d, e, f) = (other.quadratic.value(), other.linear.value(), other.constant.value())
+  prove z.minus(y).times(a).equals(z.minus(y).times(d)) by {
+    laws.as_integers([x, y, z, a, d], [b, e], [])
+  }
+
+  laws.width_cancels(y, z, a, d)
+  prove b.equals(e) by { laws.as_integers([x, y, a], [b, e], []) }
+  prove c.equals(f) by { laws.as_integers([x, a], [b], [c, f]) }
+}
+
+internal proof fn Piece.level_cost(self, x: Rational) {
+  require @linear.value() == zero(), @quadratic.value() == zero()
+  claim @cost(x) == @constant.value() and @slope(x) == zero()
+
+  laws.zero_laws(x)
+  laws.zero_laws(x.plus(x))
+  laws.zero_laws(@constant.value())
+  laws.zero_laws(zero())
+}

@@ -272,3 +272,18 @@ pub proof fn takes_part_of_any(part: Rational, a: Rational) {
   ratio_order(0, 1, part.top * a.top, part.bottom * a.bottom)
   ratio_order(part.top * a.top, part.bottom * a.bottom, a.top, a.bottom)
 }
+
+pub proof fn halfway_is_between(a: Rational, b: Rational) {
+  claim a.at_most(b) == a.at_most(halfway(a, b)) and a.at_most(b) == halfway(a, b).at_most(b)
+  claim a.below(b) == a.below(halfway(a, b)) and a.below(b) == halfway(a, b).below(b)
+
+  as_integers([a, b, halfway(a, b)], [], [])
+}
+
+pub proof fn width_cancels(x: Rational, y: Rational, a: Rational, b: Rational) {
+  require x.below(y)
+  claim y.minus(x).times(a).at_most(y.minus(x).times(b)) == a.at_most(b)
+  claim y.minus(x).times(b).at_most(y.minus(x).times(a)) == b.at_most(a)
+
+  as_integers([x, y, a, b], [], [])
+}
