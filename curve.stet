@@ -1,10 +1,10 @@
 // Convex cost curves: what each amount in a range costs, where no unit is cheaper than the one
 // before.
 
-part add, supply, meaning, proofs/curve, proofs/equal, proofs/add, proofs/supply
+part add, supply, meaning, proofs/curve, proofs/equal, proofs/add, proofs/supply, proofs/slope
 
 import ./fraction { Fraction }
-import ./piece { Piece }
+import ./piece { Piece, is_paying }
 import ./rational as laws { Rational, zero }
 
 // The amounts from `low` to `high`, with both ends included.
@@ -188,14 +188,19 @@ pub fn Curve.cost_at(self, amount: Fraction) -> Fraction? {
 // slope before it. A curve of just one amount counts as level.
 pub fn Curve.slope_at(self, amount: Fraction) -> Fraction? {
   claim (result is not none) == @allows(amount.value())
+  claim if result is some(slope) { slope.value() == @slope(amount.value()) }
+  claim if result is some(slope) { @is_marginal_cost(amount.value(), slope.value()) }
 
-  @pieces[try @find_piece(amount)].slope_at(amount)
+  index = try @find_piece(amount)
+  proof slope_in_piece(self, index, amount.value())
+  proof @slope_is_marginal_cost(amount.value())
+  @pieces[index].slope_at(amount)
 }
 
 fn Curve.find_piece(self, amount: Fraction) -> Int? {
   claim (result is not none) == @allows(amount.value())
   claim if result is some(index) {
-    0 <= index < @pieces.size and @pieces[index].covers(amount.value())
+    0 <= index < @pieces.size and @takes_slope_from(@pieces[index], amount.value())
   }
 
   if not @range().has(amount) { return none }
@@ -206,6 +211,7 @@ fn Curve.find_piece(self, amount: Fraction) -> Int? {
 
     // The amount stays between the start of one bound and the end of the other.
     invariant @pieces[low].start.value().at_most(amount.value())
+    invariant low == 0 or @pieces[low].start.value().below(amount.value())
     invariant amount.value().at_most(@pieces[high].end.value())
 
     middle = low + (high - low) / 2

@@ -15,6 +15,17 @@ internal spec fn Curve.cost(self, x: Rational) -> Rational {
   @pieces[piece_at(@pieces, x)].cost(x)
 }
 
+internal spec fn Curve.slope(self, x: Rational) -> Rational {
+  opaque
+  @pieces[piece_at(@pieces, x)].slope(x)
+}
+
+// The slope at a corner is the one before it, so a piece only gives the slope at its own start if
+// nothing comes before.
+spec fn Curve.takes_slope_from(self, piece: Piece, x: Rational) -> Bool {
+  piece.covers(x) and (piece.start.value().below(x) or x == @low())
+}
+
 internal spec fn Curve.profit(self, x: Rational, price: Rational) -> Rational {
   price.times(x).minus(@cost(x))
 }
@@ -24,6 +35,23 @@ internal spec fn Curve.earns_most(self, x: Rational, price: Rational) -> Bool {
   @allows(x) and every y: Rational {
     if @allows(y) { @profit(y, price).at_most(@profit(x, price)) }
   }
+}
+
+// What a slope means, from the costs alone. It's the lowest price at which x earns the most. The
+// lowest amount has no such price, and takes the highest.
+internal spec fn Curve.is_marginal_cost(self, x: Rational, slope: Rational) -> Bool {
+  @earns_most(x, slope)
+    and if @low().below(x) {
+      every price: Rational {
+        if @earns_most(x, price) { slope.at_most(price) }
+      }
+    } else if x.below(@high()) {
+      every price: Rational {
+        if @earns_most(x, price) { price.at_most(slope) }
+      }
+    } else {
+      slope == zero()
+    }
 }
 
 internal inline spec fn Range.covers(self, x: Rational) -> Bool {

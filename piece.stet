@@ -103,6 +103,18 @@ internal spec fn Piece.profit(self, x: Rational, price: Rational) -> Rational {
   price.times(x).minus(@cost(x))
 }
 
+internal inline spec fn is_paying(slope: Rational, price: Rational, takes_ties: Bool) -> Bool {
+  if takes_ties { slope.at_most(price) } else { slope.below(price) }
+}
+
+// The amount along this piece beyond which no unit is worth making.
+internal spec fn Piece.supplied(self, price: Rational, takes_ties: Bool) -> Rational {
+  (start, end) = (@start.value(), @end.value())
+  if is_paying(@slope(end), price, takes_ties) { return end }
+  if not is_paying(@slope(start), price, takes_ties) { return start }
+  price.minus(@linear.value()).divided_by(@quadratic.value().plus(@quadratic.value()))
+}
+
 internal spec fn Piece.shares_formula(self, other: Piece) -> Bool {
   @constant.value() == other.constant.value()
     and @linear.value() == other.linear.value()

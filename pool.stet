@@ -50,6 +50,8 @@ pub fn Pool.split(self, total: Fraction) -> Split fails OutOfRange {
     }
   }
 
+  claim if succeeds { @curve.is_marginal_cost(total.value(), result.price.value()) }
+
   price = @curve.slope_at(total) else fail OutOfRange { total, range: @curve.range() }
   supplies = @sources.map(source => source.supply_at(price))
   shares = share_out(supplies, total) else panic("the sources can supply a total at its own price")

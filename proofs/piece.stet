@@ -207,3 +207,24 @@ internal proof fn Piece.level_cost(self, x: Rational) {
   laws.zero_laws(@constant.value())
   laws.zero_laws(zero())
 }
+
+internal proof fn Piece.supplies_within(self, price: Rational, takes_ties: Bool) {
+  require zero().at_most(@quadratic.value()), @start.value().at_most(@end.value())
+
+  spec x = @supplied(price, takes_ties)
+
+  claim @covers(x)
+  claim if is_paying(@slope(@start.value()), price, takes_ties)
+      and not is_paying(@slope(@end.value()), price, takes_ties) {
+    @slope(x) == price
+  }
+
+  (start, end, a) = (@start.value(), @end.value(), @quadratic.value())
+  @is_convex_between(price, start, end)
+  if is_paying(@slope(start), price, takes_ties) and not is_paying(@slope(end), price, takes_ties) {
+    prove zero().below(a.plus(a)) by { laws.as_integers([a], [], []) }
+    slope_is_reached(self, x, price)
+    if x.below(start) { @is_convex_between(price, x, start) }
+    if end.below(x) { @is_convex_between(price, end, x) }
+  }
+}

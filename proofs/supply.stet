@@ -57,10 +57,6 @@ proof fn profit_falls_from(curve: Curve, price: Rational, index: Int, x: Rationa
   }
 }
 
-inline spec fn is_paying(slope: Rational, price: Rational, takes_ties: Bool) -> Bool {
-  if takes_ties { slope.at_most(price) } else { slope.below(price) }
-}
-
 inline spec fn pays_to_end(piece: Piece, price: Rational, takes_ties: Bool) -> Bool {
   is_paying(piece.slope(piece.end.value()), price, takes_ties)
 }

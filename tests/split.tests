@@ -36,6 +36,12 @@ test "tied sources each take the same part of their tied stretch" {
   expect pool.split("29") == Split { shares: ["5", "4", "20"], cost: "54", price: "2" }
 }
 
+test "at a corner, the price is that of the last unit made" {
+  pool = Pool([straight("0", "10", "5"), straight("0", "4", "1")])
+  expect pool.split("4").price == Fraction(1) and pool.split("4.001").price == Fraction(5)
+  expect pool.split("0").price == Fraction(1) and pool.split("14").price == Fraction(5)
+}
+
 test "a source with a negative amount takes in what the others make" {
   pool = Pool([straight("0", "10", "1"), straight("-4", "4", "3")])
   expect pool.split("5") == Split { shares: ["9", "-4"], cost: "-3", price: "1" }
