@@ -1,7 +1,15 @@
 // Convex cost curves: what each amount in a range costs, where no unit is cheaper than the one
 // before.
 
-part add, supply, meaning, proofs/curve, proofs/equal, proofs/add, proofs/supply, proofs/slope
+part add
+part supply
+part meaning
+part proofs/curve
+part proofs/equal
+part proofs/add
+part proofs/supply
+part proofs/slope
+part proofs/points
 
 import ./fraction { Fraction }
 import ./piece { Piece, is_paying }
@@ -97,23 +105,48 @@ pub fn Curve.fixed(amount: Fraction, cost: Fraction) -> Curve {
 
 // Joins the points, whose amounts have to rise, with straight pieces.
 pub fn Curve.through(points: [Point]) -> Curve fails Refusal {
-  if points is [only] { return Curve.fixed(only.amount, only.cost) }
-
-  var pieces = List<Piece>()
-  for index in 1..points.size {
-    before = points[index - 1]
-    after = points[index]
-    if after.amount.is_at_most(before.amount) {
-      // A slope that has already fallen is the first fault.
-      if not pieces.is_empty() { _ = Curve(pieces) }
-      fail :out_of_order(before.amount)
+  claim succeeds == (points.size > 0 and points_are_sound_before(points, points.size))
+  claim if succeeds { result.joins(points) }
+  claim if fails refusal {
+    if points.size == 0 {
+      refusal is :empty
+    } else {
+      any index in 1..points.size {
+        points_are_sound_before(points, index) and is_fault_of_point(refusal, points, index)
+      }
     }
-
-    slope = after.cost.sub(before.cost).div(after.amount.sub(before.amount))
-    pieces.push(Piece.of_slopes(before.amount, after.amount, before.cost, slope, slope))
   }
 
-  Curve(pieces)
+  if points.is_empty() { fail :empty }
+  if points is [only] { return Curve.fixed(only.amount, only.cost) }
+
+  var pieces = List<Piece>(), last_slope: Fraction? = none
+  for index in 1..points.size {
+    invariant points_are_sound_before(points, index)
+    invariant pieces.size == index - 1
+      and every at in 0..pieces.size { is_chord(pieces[at], points, at + 1) }
+    invariant if last_slope is some(last) {
+      index > 1 and last.value() == chord_slope(points, index - 1)
+    } else {
+      index == 1
+    }
+
+    before = points[index - 1]
+    after = points[index]
+    if after.amount.is_at_most(before.amount) { fail :out_of_order(before.amount) }
+
+    proof laws.differences(before.amount.value(), before.amount.value(), after.amount.value())
+    slope = after.cost.sub(before.cost).div(after.amount.sub(before.amount))
+    if last_slope is some(last) and slope.is_less_than(last) { fail :slope_falls(before.amount) }
+
+    pieces.push(Piece.of_slopes(before.amount, after.amount, before.cost, slope, slope))
+    last_slope = slope
+  }
+
+  proof chords_are_sound(pieces, points)
+  curve = Curve(pieces)
+  proof chords_join_points(curve, pieces, points)
+  curve
 }
 
 fn find_fault(pieces: [Piece], index: Size) -> Refusal? {

@@ -1,4 +1,4 @@
-import ./tests/sketch { Sketch, amounts_in }
+import ./tests/sketch { Sketch, Small, amounts_in }
 
 // It costs 2 a unit up to 10, and then its slope steps up to 3 and climbs to 5.
 fn generator() -> Curve {
@@ -117,6 +117,29 @@ test "points are refused at their first fault" {
   )
 
   expect Curve.through(points(pairs)) fails refusal and refusal == expected
+}
+
+// The points are few and close together, so amounts often repeat and three are often in line.
+test "any points are joined, or refused where they first go wrong" (steps: List<(Small, Small)>) {
+  var pairs: List<(Int, Int)> = [(0, 0)], expected: Refusal? = none
+  for index, (run, rise) in steps {
+    (amount, cost) = pairs[index]
+    pairs.push((amount + run + 2, cost + rise))
+    if expected is not none { continue }
+
+    if run + 2 <= 0 {
+      expected = :out_of_order(Fraction(amount))
+    } else if index > 0 and rise * (steps[index - 1].0 + 2) < steps[index - 1].1 * (run + 2) {
+      expected = :slope_falls(Fraction(amount))
+    }
+  }
+
+  if expected is some(fault) {
+    expect Curve.through(points(pairs)) fails refusal and refusal == fault
+  } else {
+    curve = Curve.through(points(pairs))
+    for point in points(pairs) { expect curve.cost_at(point.amount) == point.cost }
+  }
 }
 
 test "any convex curve is accepted, and costs the area under its slope" (sketch: Sketch) {

@@ -118,6 +118,7 @@ pub fn Fraction.mul(self, other: Fraction) -> Fraction {
 pub fn Fraction.div(self, divisor: Fraction) -> Fraction {
   require not divisor.is_zero()
   claim result.value().times(divisor.value()) == @value()
+  claim result.value() == @value().divided_by(divisor.value())
 
   proof laws.ratio_quotient(
     @numerator.value(),
@@ -125,7 +126,10 @@ pub fn Fraction.div(self, divisor: Fraction) -> Fraction {
     divisor.numerator.value(),
     divisor.denominator.value(),
   )
-  Fraction.of_integers(@numerator.mul(divisor.denominator), @denominator.mul(divisor.numerator))
+  quotient =
+    Fraction.of_integers(@numerator.mul(divisor.denominator), @denominator.mul(divisor.numerator))
+  proof laws.quotient_is_unique(@value(), divisor.value(), quotient.value())
+  quotient
 }
 
 pub fn Fraction.sum(terms: [Fraction]) -> Fraction {

@@ -159,3 +159,67 @@ spec fn is_fault(refusal: Refusal, pieces: [Piece], index: Int) -> Bool {
         or (index > 0 and piece.slope(start).below(pieces[index - 1].slope(start))))
   }
 }
+
+// What points need in order to be accepted, and the curve that they describe.
+
+// The slope of the line to this point from the one before it.
+spec fn chord_slope(points: [Point], index: Int) -> Rational {
+  require 0 < index < points.size
+
+  (before, after) = (points[index - 1], points[index])
+  after.cost.value()
+    .minus(before.cost.value())
+    .divided_by(after.amount.value().minus(before.amount.value()))
+}
+
+spec fn amount_rises_to(points: [Point], index: Int) -> Bool {
+  require 0 < index < points.size
+
+  points[index - 1].amount.value().below(points[index].amount.value())
+}
+
+spec fn slope_falls_before(points: [Point], index: Int) -> Bool {
+  require 0 < index < points.size
+
+  index > 1 and chord_slope(points, index).below(chord_slope(points, index - 1))
+}
+
+spec fn points_are_sound_before(points: [Point], end: Int) -> Bool {
+  require end <= points.size
+
+  every index in 1..end {
+    amount_rises_to(points, index) and not slope_falls_before(points, index)
+  }
+}
+
+spec fn is_fault_of_point(refusal: Refusal, points: [Point], index: Int) -> Bool {
+  require 0 < index < points.size
+
+  match refusal {
+    :out_of_order(at) => at == points[index - 1].amount and not amount_rises_to(points, index)
+    :slope_falls(at) => at == points[index - 1].amount
+      and amount_rises_to(points, index)
+      and slope_falls_before(points, index)
+    :empty | :gap_or_overlap(_) | :cost_jumps(_) => false
+  }
+}
+
+// The curve runs from the first point to the last, through each one, and straight between them.
+spec fn Curve.joins(self, points: [Point]) -> Bool {
+  points.size > 0
+    and @low() == points[0].amount.value()
+    and @high() == points[points.size - 1].amount.value()
+    and (every point in points { @cost(point.amount.value()) == point.cost.value() })
+    and every index in 1..points.size { @is_straight_to(points, index) }
+}
+
+spec fn Curve.is_straight_to(self, points: [Point], index: Int) -> Bool {
+  require 0 < index < points.size
+
+  (start, cost) = (points[index - 1].amount.value(), points[index - 1].cost.value())
+  every x: Rational {
+    if start.at_most(x) and x.at_most(points[index].amount.value()) {
+      @cost(x) == cost.plus(x.minus(start).times(chord_slope(points, index)))
+    }
+  }
+}

@@ -23,11 +23,20 @@ internal fn Piece.of_slopes(
   start_slope: Fraction,
   end_slope: Fraction,
 ) -> Piece {
+  proved require start.value().below(end.value())
+  claim result.start == start and result.end == end
+  claim result.cost(start.value()) == start_cost.value()
+  claim result.slope(start.value()) == start_slope.value()
+    and result.slope(end.value()) == end_slope.value()
+
+  proof twice_the_width(start.value(), end.value())
   quadratic = end_slope.sub(start_slope).div(end.sub(start).mul(Fraction(2)))
   bend = quadratic.mul(start)
   linear = start_slope.sub(bend.mul(Fraction(2)))
   constant = start_cost.sub(start.mul(start_slope.sub(bend)))
-  Piece { start, end, constant, linear, quadratic }
+  piece = Piece { start, end, constant, linear, quadratic }
+  proof slopes_are_met(piece, start_cost.value(), start_slope.value(), end_slope.value())
+  piece
 }
 
 internal fn Piece.cost_at(self, amount: Fraction) -> Fraction {

@@ -84,6 +84,8 @@ pub fn Curve.of_supply(offers: [Offer], start_cost: Fraction) -> Curve fails Ref
     after = offers[index]
     if after.amount.is_less_than(before.amount) { fail :out_of_order(before.amount) }
     if after.price.is_less_than(before.price) { fail :slope_falls(before.amount) }
+
+    proof after.amount.equals_by_value(before.amount)
     if after.amount == before.amount { continue }
 
     piece = Piece.of_slopes(before.amount, after.amount, cost, before.price, after.price)

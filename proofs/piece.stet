@@ -228,3 +228,74 @@ internal proof fn Piece.supplies_within(self, price: Rational, takes_ties: Bool)
     if end.below(x) { @is_convex_between(price, end, x) }
   }
 }
+
+proof fn twice_the_width(start: Rational, end: Rational) {
+  require start.below(end)
+  claim zero().below(end.minus(start).times(ratio(2, 1)))
+
+  laws.doubling(end.minus(start))
+  laws.as_integers([start, end], [], [])
+}
+
+proof fn slopes_are_met(piece: Piece, cost: Rational, first: Rational, last: Rational) {
+  spec (start, end) = (piece.start.value(), piece.end.value())
+  spec (a, b, c) = (piece.quadratic.value(), piece.linear.value(), piece.constant.value())
+
+  require a.times(end.minus(start).times(ratio(2, 1))) == last.minus(first)
+  require b == first.minus(a.times(start).times(ratio(2, 1)))
+  require c == cost.minus(start.times(first.minus(a.times(start))))
+
+  claim piece.cost(start).equals(cost)
+  claim piece.slope(start).equals(first) and piece.slope(end).equals(last)
+
+  laws.doubling(end.minus(start))
+  laws.doubling(a.times(start))
+  laws.as_integers([start, end, a], [first, last], [cost])
+}
+
+// The slope rises at a steady rate, so the cost from the start to x is a trapezoid's area.
+internal proof fn Piece.cost_is_area(self, x: Rational) {
+  spec start = @start.value()
+  spec mean = laws.halfway(@slope(start), @slope(x))
+
+  claim @cost(x).equals(@cost(start).plus(x.minus(start).times(mean)))
+
+  prove mean.equals(@mean_slope(start, x)) by {
+    laws.as_integers([start, x, @quadratic.value()], [@linear.value(), mean], [])
+  }
+
+  @cost_rises_by(start, x)
+  laws.differences(@cost(x), @cost(start), zero())
+}
+
+internal proof fn Piece.slope_rises_by(self, x: Rational, y: Rational) {
+  claim @slope(y)
+    .minus(@slope(x))
+    .equals(y.minus(x).times(@quadratic.value().plus(@quadratic.value())))
+
+  laws.as_integers([x, y, @quadratic.value()], [@linear.value()], [])
+}
+
+internal proof fn Piece.bends_as_its_slopes_do(self) {
+  require @start.value().below(@end.value())
+
+  spec (first, last) = (@slope(@start.value()), @slope(@end.value()))
+
+  claim zero().at_most(@quadratic.value()) == first.at_most(last)
+  claim @quadratic.value().at_most(zero()) == last.at_most(first)
+
+  laws.as_integers([@start.value(), @end.value(), @quadratic.value()], [@linear.value()], [])
+}
+
+internal proof fn Piece.straight_cost(self, slope: Rational, x: Rational) {
+  spec start = @start.value()
+
+  require start.below(@end.value()), @slope(start) == slope, @slope(@end.value()) == slope
+
+  claim @quadratic.value() == zero()
+  claim @cost(x).equals(@cost(start).plus(x.minus(start).times(slope)))
+
+  @bends_as_its_slopes_do()
+  prove @quadratic.value() == zero()
+  laws.as_integers([start, x], [@linear.value()], [@constant.value()])
+}

@@ -287,3 +287,18 @@ pub proof fn width_cancels(x: Rational, y: Rational, a: Rational, b: Rational) {
 
   as_integers([x, y, a, b], [], [])
 }
+
+pub proof fn doubling(a: Rational) {
+  claim a.times(ratio(2, 1)) == a.plus(a)
+
+  ratio_is(a, a.top, a.bottom)
+  ratio_times(a.top, a.bottom, 2, 1)
+  same_bottom(a.top, a.top, a.bottom)
+}
+
+pub proof fn quotient_is_unique(a: Rational, divisor: Rational, quotient: Rational) {
+  require divisor != zero(), quotient.times(divisor) == a
+  claim quotient.equals(a.divided_by(divisor))
+
+  as_integers([divisor, quotient, a.divided_by(divisor)], [], [])
+}
