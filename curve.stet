@@ -9,7 +9,7 @@ part proofs/equal
 part proofs/add
 part proofs/supply
 part proofs/slope
-part proofs/points
+part proofs/points, proofs/offers
 
 import ./fraction { Fraction }
 import ./piece { Piece, is_paying }

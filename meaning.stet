@@ -63,16 +63,22 @@ spec fn piece_at(pieces: [Piece], x: Rational) -> Int {
   pieces.find_where(piece => x.at_most(piece.end.value())) else pieces.size - 1
 }
 
-// The curve has the range of these pieces, and all along each of them it has that piece's cost.
+// The curve has the range of these pieces, and all along each of them it has that piece's cost and
+// slope.
 spec fn Curve.follows(self, pieces: [Piece]) -> Bool {
   pieces.size > 0
     and @pieces[0].start.value() == pieces[0].start.value()
     and @pieces[@pieces.size - 1].end.value() == pieces[pieces.size - 1].end.value()
     and every piece in pieces {
       every x: Rational {
-        if piece.covers(x) { @cost(x) == piece.cost(x) }
+        if piece.covers(x) { @agrees_with(piece, x) }
       }
     }
+}
+
+inline spec fn Curve.agrees_with(self, piece: Piece, x: Rational) -> Bool {
+  @cost(x) == piece.cost(x)
+    and if @low().below(@high()) and @takes_slope_from(piece, x) { @slope(x) == piece.slope(x) }
 }
 
 internal spec fn Curve.costs_the_same_as(self, other: Curve) -> Bool {
@@ -222,4 +228,63 @@ spec fn Curve.is_straight_to(self, points: [Point], index: Int) -> Bool {
       @cost(x) == cost.plus(x.minus(start).times(chord_slope(points, index)))
     }
   }
+}
+
+// What offers need in order to be accepted, and the curve that they describe.
+
+internal spec fn Offer.leads_to(self, next: Offer) -> Bool {
+  @amount.value().at_most(next.amount.value()) and @price.value().at_most(next.price.value())
+}
+
+internal spec fn offers_rise_before(offers: [Offer], end: Int) -> Bool {
+  require end <= offers.size
+
+  every index in 1..end { offers[index - 1].leads_to(offers[index]) }
+}
+
+spec fn is_fault_of_offer(refusal: Refusal, before: Offer, after: Offer) -> Bool {
+  match refusal {
+    :out_of_order(at) => at == before.amount and after.amount.value().below(at.value())
+    :slope_falls(at) => at == before.amount and after.price.value().below(before.price.value())
+    :empty | :gap_or_overlap(_) | :cost_jumps(_) => false
+  }
+}
+
+// The amount rises from this offer to the next, and x is on the way.
+internal spec fn Offer.passes(self, next: Offer, x: Rational) -> Bool {
+  @amount.value().below(next.amount.value())
+    and @amount.value().at_most(x)
+    and x.at_most(next.amount.value())
+}
+
+// The price at x on the straight line from this offer to the next.
+internal spec fn Offer.price_toward(self, next: Offer, x: Rational) -> Rational {
+  opaque
+
+  climb =
+    next.price.value().minus(@price.value()).divided_by(next.amount.value().minus(@amount.value()))
+  @price.value().plus(x.minus(@amount.value()).times(climb))
+}
+
+// The curve runs from the first offer's amount to the last's. Its slope is on the line through the
+// offers, and its cost grows by the area under that line.
+internal spec fn Curve.has_offers(self, offers: [Offer]) -> Bool {
+  offers.size > 0
+    and offers_rise_before(offers, offers.size)
+    and @low() == offers[0].amount.value()
+    and @high() == offers[offers.size - 1].amount.value()
+    and every index in 1..offers.size { @runs_between(offers[index - 1], offers[index]) }
+}
+
+internal spec fn Curve.runs_between(self, before: Offer, after: Offer) -> Bool {
+  opaque
+  every x: Rational {
+    if before.passes(after, x) { @is_on_line(before, after, x) }
+  }
+}
+
+internal spec fn Curve.is_on_line(self, before: Offer, after: Offer, x: Rational) -> Bool {
+  (start, price) = (before.amount.value(), before.price_toward(after, x))
+  area = x.minus(start).times(laws.halfway(before.price.value(), price))
+  @cost(x) == @cost(start).plus(area) and if start.below(x) or x == @low() { @slope(x) == price }
 }

@@ -77,9 +77,29 @@ pub fn Curve.supply(self) -> List<Offer> {
 // Turns a supply curve back into a cost curve, whose first amount costs `start_cost`. Neither the
 // amounts nor the prices may fall, but either may repeat.
 pub fn Curve.of_supply(offers: [Offer], start_cost: Fraction) -> Curve fails Refusal {
+  claim succeeds == (offers.size > 0 and offers_rise_before(offers, offers.size))
+  claim if succeeds {
+    result.has_offers(offers) and result.cost(result.low()) == start_cost.value()
+  }
+
+  claim if fails refusal {
+    if offers.size == 0 {
+      refusal is :empty
+    } else {
+      any index in 1..offers.size {
+        offers_rise_before(offers, index)
+          and is_fault_of_offer(refusal, offers[index - 1], offers[index])
+      }
+    }
+  }
+
   first = offers.first() else fail :empty
   var pieces = List<Piece>(), cost = start_cost
   for index in 1..offers.size {
+    invariant offers_rise_before(offers, index) and is_sound_before(pieces, pieces.size)
+    invariant every done in 1..index { is_spanned(pieces, offers[done - 1], offers[done]) }
+    invariant leads_up_to(pieces, first, start_cost.value(), offers[index - 1], cost.value())
+
     before = offers[index - 1]
     after = offers[index]
     if after.amount.is_less_than(before.amount) { fail :out_of_order(before.amount) }
@@ -90,8 +110,12 @@ pub fn Curve.of_supply(offers: [Offer], start_cost: Fraction) -> Curve fails Ref
 
     piece = Piece.of_slopes(before.amount, after.amount, cost, before.price, after.price)
     cost = piece.cost_at(piece.end)
+    proof piece.bends_as_its_slopes_do()
+    proof one_more_span(pieces, piece, offers, index)
     pieces.push(piece)
   }
 
-  if pieces.is_empty() { Curve.fixed(first.amount, start_cost) } else { Curve(pieces) }
+  curve = if pieces.is_empty() { Curve.fixed(first.amount, start_cost) } else { Curve(pieces) }
+  proof spans_give_offers(curve, pieces, offers)
+  curve
 }

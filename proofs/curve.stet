@@ -54,7 +54,7 @@ proof fn merging_keeps_costs(pieces: [Piece], curve: Curve) {
   require every piece in pieces { is_within(piece, curve.pieces) }
   claim every piece in pieces {
     every x: Rational {
-      if piece.covers(x) { curve.cost(x) == piece.cost(x) }
+      if piece.covers(x) { curve.agrees_with(piece, x) }
     }
   } by {
     keeps_cost(piece, curve, x)
@@ -63,9 +63,10 @@ proof fn merging_keeps_costs(pieces: [Piece], curve: Curve) {
 
 proof fn keeps_cost(piece: Piece, curve: Curve, x: Rational) {
   require is_within(piece, curve.pieces)
-  claim if piece.covers(x) { curve.cost(x) == piece.cost(x) }
+  claim if piece.covers(x) { curve.agrees_with(piece, x) }
 
   if piece.covers(x) and curve.pieces.find_where(whole => is_part_of(piece, whole)) is some(index) {
     cost_in_piece(curve, index, x)
+    if curve.takes_slope_from(piece, x) { slope_in_piece(curve, index, x) }
   }
 }

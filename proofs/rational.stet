@@ -302,3 +302,5 @@ pub proof fn quotient_is_unique(a: Rational, divisor: Rational, quotient: Ration
 
   as_integers([divisor, quotient, a.divided_by(divisor)], [], [])
 }
+
+pub proof fn products_commute(a: Rational, b: Rational) { claim a.times(b) == b.times(a) }

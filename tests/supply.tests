@@ -1,5 +1,5 @@
 import loadshare { Curve, Fraction, Offer, Piece, Range, Refusal }
-import ./sketch { Sketch, amounts_in }
+import ./sketch { Rise, Sketch, amounts_in }
 
 // It costs 2 a unit up to 10, and then its slope steps up to 3 and climbs to 5.
 fn generator() -> Curve {
@@ -67,4 +67,15 @@ test "offers are refused at their first fault" {
   )
 
   expect Curve.of_supply(offers(pairs), "0") fails refusal and refusal == expected
+}
+
+test "each offer's amount is supplied at its price" (steps: List<(Rise, Rise)>) {
+  var pairs: List<(Int, Int)> = [(-2, -3)]
+  for index, (climb, growth) in steps {
+    pairs.push((pairs[index].0 + climb, pairs[index].1 + growth))
+  }
+
+  curve = Curve.of_supply(offers(pairs), "7")
+  expect curve.cost_at("-3") == Fraction(7)
+  for offer in offers(pairs) { expect curve.supply_at(offer.price).has(offer.amount) }
 }
