@@ -276,6 +276,10 @@ internal spec fn Curve.has_offers(self, offers: [Offer]) -> Bool {
     and every index in 1..offers.size { @runs_between(offers[index - 1], offers[index]) }
 }
 
+spec fn Curve.would_make(self, offer: Offer) -> Bool {
+  @earns_most(offer.amount.value(), offer.price.value())
+}
+
 internal spec fn Curve.runs_between(self, before: Offer, after: Offer) -> Bool {
   opaque
   every x: Rational {

@@ -64,14 +64,33 @@ fn pays(slope: Fraction, price: Fraction, takes_ties: Bool) -> Bool {
 // Returns the whole supply curve, which runs straight from each offer to the next. Below the first
 // price and above the last, the amount stays as it is.
 pub fn Curve.supply(self) -> List<Offer> {
+  claim @has_offers(result) and every offer in result { @would_make(offer) }
+  claim result[0].price.value() == @slope(@low())
+  claim result[result.size - 1].price.value() == @slope(@high())
+  claim every index in 1..result.size { result[index] != result[index - 1] }
+
   var offers = List<Offer>()
-  for piece in @pieces {
+  for index, piece in @pieces {
+    invariant offers.size == 2 * index
+    invariant every done in 0..index {
+      spans(@pieces[done], offers[2 * done], offers[2 * done + 1])
+    }
+
     offers.push(Offer { price: piece.slope_at(piece.start), amount: piece.start })
     offers.push(Offer { price: piece.slope_at(piece.end), amount: piece.end })
   }
 
+  proof corners_are_offers(self, offers)
+  proof repeats_can_go(self, offers)
   offers.dedup()
   offers
+}
+
+pub proof fn Curve.supply_turns_back(self, start_cost: Fraction) {
+  require start_cost.value() == @cost(@low())
+  claim Curve.of_supply(@supply(), start_cost) == self by {
+    offers_settle_curve(Curve.of_supply(@supply(), start_cost), self, @supply())
+  }
 }
 
 // Turns a supply curve back into a cost curve, whose first amount costs `start_cost`. Neither the

@@ -98,3 +98,108 @@ proof fn spans_give_offers(curve: Curve, pieces: [Piece], offers: [Offer]) {
     }
   }
 }
+
+spec fn are_corners(curve: Curve, offers: [Offer]) -> Bool {
+  offers.size == 2 * curve.pieces.size and every index, piece in curve.pieces {
+    spans(piece, offers[2 * index], offers[2 * index + 1])
+  }
+}
+
+proof fn corner_is_offer(curve: Curve, offers: [Offer], at: Int) {
+  require are_corners(curve, offers), 0 <= at < offers.size
+  claim curve.would_make(offers[at])
+  claim if at > 0 {
+    offers[at - 1].leads_to(offers[at]) and curve.runs_between(offers[at - 1], offers[at])
+  }
+
+  index = at / 2
+  piece = curve.pieces[index]
+  (start, end) = (piece.start.value(), piece.end.value())
+  prove spans(piece, offers[2 * index], offers[2 * index + 1])
+  earns_most_in_piece(curve, index, offers[at].amount.value())
+  if at == 2 * index + 1 {
+    piece.is_convex_between(zero(), start, end)
+    cost_in_piece(curve, index, start)
+    cost_in_piece(curve, index, end)
+    prove every x: Rational {
+      if piece.covers(x) { curve.agrees_with(piece, x) }
+    } by {
+      cost_in_piece(curve, index, x)
+      if curve.takes_slope_from(piece, x) { slope_in_piece(curve, index, x) }
+    }
+
+    runs_along_span(curve, piece, offers[at - 1], offers[at])
+  } else if at > 0 {
+    prove spans(curve.pieces[index - 1], offers[at - 2], offers[at - 1])
+    prove continues(curve.pieces[index - 1], piece)
+  }
+}
+
+proof fn corners_are_offers(curve: Curve, offers: [Offer]) {
+  require are_corners(curve, offers)
+  claim curve.has_offers(offers) and every offer in offers { curve.would_make(offer) }
+  claim offers[0].price.value() == curve.slope(curve.low())
+  claim offers[offers.size - 1].price.value() == curve.slope(curve.high())
+
+  last = curve.pieces.size - 1
+  prove spans(curve.pieces[0], offers[0], offers[1])
+  prove spans(curve.pieces[last], offers[offers.size - 2], offers[offers.size - 1])
+  slope_in_piece(curve, 0, curve.low())
+  slope_in_piece(curve, last, curve.high())
+  prove every at in 0..offers.size { curve.would_make(offers[at]) } by {
+    corner_is_offer(curve, offers, at)
+  }
+
+  prove every at in 1..offers.size {
+    offers[at - 1].leads_to(offers[at]) and curve.runs_between(offers[at - 1], offers[at])
+  } by {
+    corner_is_offer(curve, offers, at)
+  }
+}
+
+spec fn runs_through(curve: Curve, offers: [Offer]) -> Bool {
+  every at in 1..offers.size {
+    offers[at - 1].leads_to(offers[at]) and curve.runs_between(offers[at - 1], offers[at])
+  }
+}
+
+proof fn repeats_can_go(curve: Curve, offers: [Offer]) {
+  require offers.size > 0, runs_through(curve, offers)
+  decreases offers.size
+
+  spec kept = offers.deduped()
+
+  claim runs_through(curve, kept)
+  claim kept[0] == offers[0] and kept[kept.size - 1] == offers[offers.size - 1]
+
+  if offers.size > 1 { repeats_can_go(curve, offers[..offers.size - 1]) }
+}
+
+proof fn offers_settle_cost(a: Curve, b: Curve, offers: [Offer], index: Int, x: Rational) {
+  require a.has_offers(offers), b.has_offers(offers), a.cost(a.low()) == b.cost(b.low())
+  require 0 <= index < offers.size, a.low().at_most(x), x.at_most(offers[index].amount.value())
+  decreases index
+  claim a.cost(x) == b.cost(x)
+
+  if index > 0 {
+    (before, after) = (offers[index - 1], offers[index])
+    amounts_are_in_order(offers, 0, index - 1)
+    offers_settle_cost(a, b, offers, index - 1, x.min(before.amount.value()))
+    if before.amount.value().below(x) {
+      prove a.is_on_line(before, after, x) and b.is_on_line(before, after, x)
+    }
+  }
+}
+
+proof fn offers_settle_curve(a: Curve, b: Curve, offers: [Offer]) {
+  require a.has_offers(offers), b.has_offers(offers), a.cost(a.low()) == b.cost(b.low())
+  claim a == b
+
+  prove every x: Rational {
+    if a.allows(x) { a.cost(x) == b.cost(x) }
+  } by {
+    offers_settle_cost(a, b, offers, offers.size - 1, x)
+  }
+
+  a.equals_by_costs(b)
+}
