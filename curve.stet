@@ -135,7 +135,7 @@ pub fn Curve.through(points: [Point]) -> Curve fails Refusal {
     after = points[index]
     if after.amount.is_at_most(before.amount) { fail :out_of_order(before.amount) }
 
-    proof laws.differences(before.amount.value(), before.amount.value(), after.amount.value())
+    proof laws.sign_of_gap(before.amount.value(), after.amount.value())
     slope = after.cost.sub(before.cost).div(after.amount.sub(before.amount))
     if last_slope is some(last) and slope.is_less_than(last) { fail :slope_falls(before.amount) }
 

@@ -37,6 +37,28 @@ internal spec fn Curve.earns_most(self, x: Rational, price: Rational) -> Bool {
   }
 }
 
+// Each piece adds the part of it that's worth making. That comes to the highest amount that earns
+// the most if ties are taken, and otherwise the lowest.
+internal spec fn Curve.supplied(self, price: Rational, takes_ties: Bool) -> Rational {
+  opaque
+  @supplied_by_first(@pieces.size, price, takes_ties)
+}
+
+internal spec fn Curve.supplied_by_first(
+  self,
+  count: Int,
+  price: Rational,
+  takes_ties: Bool,
+) -> Rational {
+  require 0 <= count <= @pieces.size
+  decreases count
+
+  if count == 0 { return @low() }
+  piece = @pieces[count - 1]
+  @supplied_by_first(count - 1, price, takes_ties)
+    .plus(piece.supplied(price, takes_ties).minus(piece.start.value()))
+}
+
 // What a slope means, from the costs alone. It's the lowest price at which x earns the most. The
 // lowest amount has no such price, and takes the highest.
 internal spec fn Curve.is_marginal_cost(self, x: Rational, slope: Rational) -> Bool {

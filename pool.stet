@@ -1,9 +1,10 @@
 // Several sources that share one load.
 
-part proofs/pool
+part proofs/pool, proofs/changes
 
 import ./curve { Curve, Offer, Range }
 import ./fraction { Fraction, values }
+import ./piece { Piece, is_paying }
 import ./rational as laws { Rational, sum_of, sum_of_first, zero }
 
 // `curve` gives the cheapest cost of each total that the sources can meet together.
@@ -104,9 +105,7 @@ data SupplyChange { price: Fraction, jump: Fraction = Fraction(0), bend: Fractio
 // A load is cheapest when all the sources work to the same price. So the pool's supply at each
 // price is the sum of theirs, which one sweep up through the prices finds.
 fn total_supply(sources: [Curve]) -> List<Offer> {
-  var changes = sources.flat_map(supply_changes)
-  changes.sort_with((a, b) => a.price.is_less_than(b.price))
-
+  changes = changes_by_price(sources)
   var amount = Fraction.sum(sources.map(source => source.range().low))
   first = changes.first() else return [Offer { price: Fraction(0), amount }]
 
@@ -124,19 +123,72 @@ fn total_supply(sources: [Curve]) -> List<Offer> {
   offers
 }
 
-fn supply_changes(source: Curve) -> List<SupplyChange> {
+fn changes_by_price(sources: [Curve]) -> List<SupplyChange> {
+  claim add_up_to_supply(result, sources) and are_in_order(result)
+
   var changes = List<SupplyChange>()
-  for piece in source.pieces {
+  for index, source in sources {
+    invariant add_up_to_supply(changes, sources[..index])
+
+    own = supply_changes(source)
+    proof one_more_source(changes, own, sources[..index + 1])
+    changes.append(own)
+  }
+
+  spec unsorted = changes
+  sort_by_price(edit changes)
+  proof changes_may_move(changes, unsorted, sources)
+  changes
+}
+
+fn sort_by_price(edit changes: List<SupplyChange>) {
+  claim is_permutation(changes, old changes) and are_in_order(changes)
+
+  changes.sort_with((a, b) => a.price.is_less_than(b.price))
+
+  // That sort is only proved to work if every comparison is known to return, and one that
+  // multiplies big numbers could run out of memory. So an insertion sort follows it, for the
+  // proof's sake. It finds nothing to move, and costs one comparison for each change.
+  for next in 1..changes.size {
+    invariant is_permutation(changes, old changes) and are_in_order_before(changes, next)
+
+    var at = next
+    while at > 0 and changes[at].price.is_less_than(changes[at - 1].price) {
+      invariant 0 <= at <= next and is_permutation(changes, old changes)
+      invariant every late in 0..next + 1 {
+        every early in 0..late { late == at or is_no_dearer(changes[early], changes[late]) }
+      }
+
+      changes.swap(at - 1, at)
+      at -= 1
+    }
+  }
+}
+
+fn supply_changes(source: Curve) -> List<SupplyChange> {
+  claim add_up_to_pieces(result, source, source.pieces.size)
+
+  var changes = List<SupplyChange>()
+  for index, piece in source.pieces {
+    invariant add_up_to_pieces(changes, source, index)
+
+    spec before = changes
+    proof source.piece_is_convex(index)
     width = piece.end.sub(piece.start)
     start_price = piece.slope_at(piece.start)
     if piece.quadratic.is_zero() {
       changes.push(SupplyChange { price: start_price, jump: width })
     } else {
       end_price = piece.slope_at(piece.end)
+      proof piece.bends_as_its_slopes_do()
+      proof laws.sign_of_gap(start_price.value(), end_price.value())
       growth = width.div(end_price.sub(start_price))
       changes.push(SupplyChange { price: start_price, bend: growth })
       changes.push(SupplyChange { price: end_price, bend: growth.neg() })
     }
+
+    prove changes == before + changes[before.size..]
+    proof one_more_piece(before, changes[before.size..], source, index)
   }
 
   changes
@@ -165,4 +217,12 @@ spec fn Pool.costs(self, shares: [Rational]) -> [Rational] {
   claim every index in 0..shares.size { result[index] == @sources[index].cost(shares[index]) }
 
   range_list(0, shares.size).map(index => @sources[index].cost(shares[index]))
+}
+
+spec fn lowest(sources: [Curve]) -> Rational { sum_of(sources.map(source => source.low())) }
+
+spec fn highest(sources: [Curve]) -> Rational { sum_of(sources.map(source => source.high())) }
+
+spec fn supplied(sources: [Curve], price: Rational, takes_ties: Bool) -> Rational {
+  sum_of(sources.map(source => source.supplied(price, takes_ties)))
 }

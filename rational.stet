@@ -4,7 +4,7 @@
 // arithmetic is opaque, so that other proofs go by the laws in proofs/rational.stet, and never have
 // to multiply out denominators.
 
-part proofs/rational, proofs/algebra
+part proofs/rational, proofs/algebra, proofs/sums
 
 import ./divisor { gcd, gcd_divides, gcd_scales }
 

@@ -10,10 +10,14 @@ pub data Offer { price: Fraction, amount: Fraction }
 pub fn Curve.supply_at(self, price: Fraction) -> Range {
   claim result.low.value().at_most(result.high.value())
   claim every x: Rational { result.covers(x) == @earns_most(x, price.value()) }
+  claim result.low.value() == @supplied(price.value(), false)
+  claim result.high.value() == @supplied(price.value(), true)
 
   low = @supply_end(price, takes_ties: false)
   high = @supply_end(price, takes_ties: true)
   proof best_amounts_lie_between(self, price.value(), low.value(), high.value())
+  proof supplied_is_supply_end(self, price.value(), false)
+  proof supplied_is_supply_end(self, price.value(), true)
   Range { low, high }
 }
 

@@ -47,7 +47,7 @@ proof fn slope_is_on_line(piece: Piece, before: Offer, after: Offer, x: Rational
   (start, end, a) = (piece.start.value(), piece.end.value(), piece.quadratic.value())
   piece.slope_rises_by(start, end)
   piece.slope_rises_by(start, x)
-  laws.differences(start, start, end)
+  laws.sign_of_gap(start, end)
   laws.products_commute(a.plus(a), end.minus(start))
   laws.quotient_is_unique(piece.slope(end).minus(piece.slope(start)), end.minus(start), a.plus(a))
   laws.differences(piece.slope(x), piece.slope(start), zero())

@@ -299,3 +299,13 @@ internal proof fn Piece.straight_cost(self, slope: Rational, x: Rational) {
   prove @quadratic.value() == zero()
   laws.as_integers([start, x], [@linear.value()], [@constant.value()])
 }
+
+internal proof fn Piece.slopes_are_in_proportion(self, x: Rational) {
+  spec (start, end) = (@start.value(), @end.value())
+
+  claim laws.is_in_proportion(start, x, end, @slope(start), @slope(x), @slope(end))
+
+  @slope_rises_by(start, x)
+  @slope_rises_by(start, end)
+  laws.factors_swap(x.minus(start), end.minus(start), @quadratic.value().plus(@quadratic.value()))
+}

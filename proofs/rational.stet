@@ -304,3 +304,62 @@ pub proof fn quotient_is_unique(a: Rational, divisor: Rational, quotient: Ration
 }
 
 pub proof fn products_commute(a: Rational, b: Rational) { claim a.times(b) == b.times(a) }
+
+// x is as far along from `start` to `end` as p is from `first` to `last`.
+pub spec fn is_in_proportion(
+  start: Rational,
+  x: Rational,
+  end: Rational,
+  first: Rational,
+  p: Rational,
+  last: Rational,
+) -> Bool {
+  last.minus(first).times(x.minus(start)).equals(p.minus(first).times(end.minus(start)))
+}
+
+pub proof fn rate_holds_throughout(
+  rate: Rational,
+  start: Rational,
+  x: Rational,
+  end: Rational,
+  first: Rational,
+  p: Rational,
+  last: Rational,
+) {
+  require first.below(last), is_in_proportion(start, x, end, first, p, last)
+  require rate.times(last.minus(first)) == end.minus(start)
+  claim rate.times(p.minus(first)) == x.minus(start)
+
+  (width, risen) = (last.minus(first), rate.times(p.minus(first)))
+  prove width.times(risen).equals(width.times(x.minus(start))) by {
+    as_integers([rate, first, p, last], [start, x, end], [])
+  }
+
+  width_cancels(first, last, risen, x.minus(start))
+}
+
+pub proof fn factors_swap(a: Rational, b: Rational, c: Rational) {
+  claim a.times(c).times(b).equals(b.times(c).times(a))
+
+  as_integers([a, b, c], [], [])
+}
+
+pub proof fn zero_sums(a: Rational) {
+  claim zero().plus(a).equals(a) and a.plus(zero()).equals(a)
+
+  as_integers([a], [], [])
+}
+
+pub proof fn bends_cancel(rate: Rational, first: Rational, last: Rational, x: Rational) {
+  claim rate.times(x.minus(first))
+    .plus(zero().minus(rate).times(x.minus(last)))
+    .equals(rate.times(last.minus(first)))
+
+  as_integers([rate, first, last, x], [], [])
+}
+
+pub proof fn sign_of_gap(a: Rational, b: Rational) {
+  claim a.at_most(b) == zero().at_most(b.minus(a)) and b.at_most(a) == b.minus(a).at_most(zero())
+
+  as_integers([a, b], [], [])
+}

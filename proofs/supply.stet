@@ -191,3 +191,58 @@ proof fn between_is_best(
     profit_falls_from(curve, price, index, x, high)
   }
 }
+
+// Pieces are used in full until one doesn't pay to its end, and the later ones add nothing.
+proof fn pieces_supply_in_turn(curve: Curve, count: Int, price: Rational, takes_ties: Bool) {
+  require 0 <= count <= curve.pieces.size
+  decreases count
+
+  spec x = curve.supplied_by_first(count, price, takes_ties)
+
+  claim if count == 0 or pays_to_end(curve.pieces[count - 1], price, takes_ties) {
+    x == corner(curve, count)
+  } else {
+    is_supply_end(curve, price, takes_ties, x)
+  }
+
+  if count > 0 {
+    index = count - 1
+    piece = curve.pieces[index]
+    pieces_supply_in_turn(curve, index, price, takes_ties)
+    piece.supplies_within(price, takes_ties)
+    piece.is_convex_between(price, piece.start.value(), piece.end.value())
+    prove index == 0 or continues(curve.pieces[index - 1], piece)
+    laws.differences(piece.supplied(price, takes_ties), piece.start.value(), zero())
+    laws.zero_laws(curve.supplied_by_first(index, price, takes_ties))
+    if paying_pieces_stop(curve, price, takes_ties, index) {
+      supply_ends_at(curve, price, takes_ties, index, x)
+    }
+  }
+}
+
+proof fn supplied_is_supply_end(curve: Curve, price: Rational, takes_ties: Bool) {
+  claim is_supply_end(curve, price, takes_ties, curve.supplied(price, takes_ties))
+
+  count = curve.pieces.size
+  pieces_supply_in_turn(curve, count, price, takes_ties)
+  if pays_to_end(curve.pieces[count - 1], price, takes_ties) {
+    supply_ends_at(curve, price, takes_ties, count, curve.high())
+  }
+}
+
+internal proof fn Curve.supplies_all_at(self, price: Rational) {
+  require @pieces[@pieces.size - 1].slope(@high()).at_most(price)
+  claim @supplied(price, true) == @high()
+
+  pieces_supply_in_turn(self, @pieces.size, price, true)
+}
+
+// Callers outside this module don't see the type's claims in its own terms.
+internal proof fn Curve.piece_is_convex(self, index: Int) {
+  require 0 <= index < @pieces.size
+
+  spec piece = @pieces[index]
+
+  claim zero().at_most(piece.quadratic.value()) and piece.start.value().at_most(piece.end.value())
+  claim piece.quadratic.value() == zero() or piece.start.value().below(piece.end.value())
+}
