@@ -1,6 +1,6 @@
 // Several sources that share one load.
 
-part proofs/pool, proofs/changes
+part proofs/pool, proofs/changes, proofs/sweep
 
 import ./curve { Curve, Offer, Range }
 import ./fraction { Fraction, values }
@@ -105,21 +105,59 @@ data SupplyChange { price: Fraction, jump: Fraction = Fraction(0), bend: Fractio
 // A load is cheapest when all the sources work to the same price. So the pool's supply at each
 // price is the sum of theirs, which one sweep up through the prices finds.
 fn total_supply(sources: [Curve]) -> List<Offer> {
+  claim result.size > 0 and result[0].amount.value() == lowest(sources)
+  claim result[result.size - 1].amount.value() == highest(sources)
+  claim all_clear(sources, result)
+
   changes = changes_by_price(sources)
-  var amount = Fraction.sum(sources.map(source => source.range().low))
+  lows = sources.map(source => source.range().low)
+  proof laws.same_sum(values(lows), sources.map(source => source.low()))
+  var amount = Fraction.sum(lows)
+  proof sweep_starts(changes, sources)
   first = changes.first() else return [Offer { price: Fraction(0), amount }]
 
   var offers = List<Offer>(), price = first.price, growth = Fraction(0)
-  for tied in changes.chunks_by(change => change.price) {
+  spec var done = 0
+  runs = changes.chunks_by(change => change.price)
+  for index, tied in runs {
+    invariant 0 <= done <= changes.size and runs[index..] == ties_in(changes[done..])
+    invariant sweep_is_at(changes, done, price.value())
+    invariant amount.value() == supplied(sources, price.value(), done > 0)
+    invariant growth.value() == growing(changes, price.value(), done > 0)
+    invariant all_clear(sources, offers) and (offers.size == 0) == (done == 0)
+    invariant if done > 0 {
+      offers[0].amount.value() == lowest(sources)
+        and offers[offers.size - 1] == Offer { price, amount }
+    }
+
+    spec before = Offer { price, amount }
+    proof next_run(changes, done, price.value(), runs[index..])
+    proof supply_grows_steadily(
+      changes,
+      sources,
+      price.value(),
+      done > 0,
+      tied[0].price.value(),
+      false,
+    )
     amount = amount.add(growth.mul(tied[0].price.sub(price)))
     price = tied[0].price
+    proof if done > 0 {
+      climb_clears(changes, sources, before, Offer { price, amount })
+    }
+
     offers.push(Offer { price, amount })
 
-    amount = amount.add(Fraction.sum(tied.map(change => change.jump)))
-    growth = growth.add(Fraction.sum(tied.map(change => change.bend)))
+    (jumps, bends) = (tied.map(change => change.jump), tied.map(change => change.bend))
+    proof sweep_jumps(changes, sources, done, values(jumps), values(bends))
+    amount = amount.add(Fraction.sum(jumps))
+    growth = growth.add(Fraction.sum(bends))
+    proof jump_clears(sources, offers[offers.size - 1], Offer { price, amount })
     offers.push(Offer { price, amount })
+    spec done += tied.size
   }
 
+  prove done == changes.size and add_up_at(changes, sources, price.value())
   offers
 }
 
@@ -225,4 +263,9 @@ spec fn highest(sources: [Curve]) -> Rational { sum_of(sources.map(source => sou
 
 spec fn supplied(sources: [Curve], price: Rational, takes_ties: Bool) -> Rational {
   sum_of(sources.map(source => source.supplied(price, takes_ties)))
+}
+
+// At this price, the sources would together choose to make this total.
+spec fn clears(sources: [Curve], total: Rational, price: Rational) -> Bool {
+  supplied(sources, price, false).at_most(total) and total.at_most(supplied(sources, price, true))
 }

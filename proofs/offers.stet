@@ -203,3 +203,18 @@ proof fn offers_settle_curve(a: Curve, b: Curve, offers: [Offer]) {
 
   a.equals_by_costs(b)
 }
+
+internal proof fn Offer.price_is_in_proportion(self, next: Offer, x: Rational) {
+  require @leads_to(next), @passes(next, x)
+
+  spec (start, end) = (@amount.value(), next.amount.value())
+  spec (first, price, last) = (@price.value(), @price_toward(next, x), next.price.value())
+
+  claim laws.is_in_proportion(start, x, end, first, price, last)
+  claim first.at_most(price) and price.at_most(last)
+
+  climb = last.minus(first).divided_by(end.minus(start))
+  laws.sign_of_gap(start, end)
+  unfold @price_toward(next, x)
+  laws.line_is_in_proportion(climb, start, x, end, first, last)
+}

@@ -363,3 +363,53 @@ pub proof fn sign_of_gap(a: Rational, b: Rational) {
 
   as_integers([a, b], [], [])
 }
+
+pub proof fn dearer_buys_more(
+  x: Rational,
+  y: Rational,
+  x_cost: Rational,
+  y_cost: Rational,
+  cheap: Rational,
+  dear: Rational,
+) {
+  require cheap.below(dear), cheap.times(y).minus(y_cost).at_most(cheap.times(x).minus(x_cost))
+  require dear.times(x).minus(x_cost).at_most(dear.times(y).minus(y_cost))
+  claim x.at_most(y)
+
+  prove dear.minus(cheap).times(x).at_most(dear.minus(cheap).times(y)) by {
+    as_integers([x, y, cheap, dear], [x_cost, y_cost], [])
+  }
+
+  width_cancels(cheap, dear, x, y)
+}
+
+pub proof fn line_is_in_proportion(
+  climb: Rational,
+  start: Rational,
+  x: Rational,
+  end: Rational,
+  first: Rational,
+  last: Rational,
+) {
+  require start.at_most(x), x.at_most(end), start.below(end), first.at_most(last)
+  require climb.times(end.minus(start)) == last.minus(first)
+
+  spec p = first.plus(x.minus(start).times(climb))
+
+  claim is_in_proportion(start, x, end, first, p, last)
+  claim first.at_most(p) and p.at_most(last)
+
+  as_integers([climb, start, x, end], [first, last], [])
+}
+
+pub proof fn step_is_undone(a: Rational, step: Rational) {
+  claim a.plus(step).minus(a).equals(step)
+
+  as_integers([a, step], [], [])
+}
+
+pub proof fn gaps_add(a: Rational, b: Rational, c: Rational) {
+  claim b.minus(a).plus(c.minus(b)).equals(c.minus(a))
+
+  as_integers([a, b, c], [], [])
+}

@@ -76,3 +76,99 @@ pub proof fn sum_ignores_order(a: [Rational], b: [Rational]) {
     }
   }
 }
+
+proof fn first_sums_are_in_order(a: [Rational], b: [Rational], count: Int) {
+  require 0 <= count <= a.size,
+    a.size == b.size,
+    every index in 0..a.size { a[index].at_most(b[index]) }
+  decreases count
+  claim sum_of_first(count, a).at_most(sum_of_first(count, b))
+  claim if sum_of_first(count, a) == sum_of_first(count, b) {
+    every index in 0..count { a[index] == b[index] }
+  }
+
+  if count > 0 {
+    last = count - 1
+    first_sums_are_in_order(a, b, last)
+    as_integers([sum_of_first(last, a), sum_of_first(last, b), a[last], b[last]], [], [])
+  }
+}
+
+pub proof fn sums_are_in_order(a: [Rational], b: [Rational]) {
+  require a.size == b.size, every index in 0..a.size { a[index].at_most(b[index]) }
+  claim sum_of(a).at_most(sum_of(b))
+  claim if sum_of(a) == sum_of(b) {
+    every index in 0..a.size { a[index] == b[index] }
+  }
+
+  first_sums_are_in_order(a, b, a.size)
+}
+
+pub proof fn zeros_add_nothing(terms: [Rational], count: Int) {
+  require 0 <= count <= terms.size, every term in terms { term == zero() }
+  decreases count
+  claim sum_of_first(count, terms) == zero()
+
+  zero_laws(zero())
+  if count > 0 { zeros_add_nothing(terms, count - 1) }
+}
+
+// Each term of `after` has moved on from `before` at its own rate.
+pub proof fn rates_add_up(
+  before: [Rational],
+  rates: [Rational],
+  after: [Rational],
+  step: Rational,
+  count: Int,
+) {
+  require 0 <= count <= after.size, before.size == after.size, rates.size == after.size
+  require every index in 0..after.size {
+    after[index] == before[index].plus(rates[index].times(step))
+  }
+
+  decreases count
+  claim sum_of_first(count, after)
+    == sum_of_first(count, before).plus(sum_of_first(count, rates).times(step))
+
+  if count == 0 {
+    zero_laws(step)
+    zero_laws(zero())
+  } else {
+    last = count - 1
+    rates_add_up(before, rates, after, step, last)
+    products_distribute(step, sum_of_first(last, rates), rates[last])
+    sums_regroup(
+      sum_of_first(last, before),
+      sum_of_first(last, rates).times(step),
+      before[last],
+      rates[last].times(step),
+    )
+  }
+}
+
+// `after` has `extra` in place of some zeros in `before`.
+pub proof fn extra_terms_add(before: [Rational], after: [Rational], extra: [Rational], start: Int) {
+  spec end = start + extra.size
+
+  require before.size == after.size, 0 <= start, end <= after.size
+  require every index in 0..after.size {
+    if start <= index < end {
+      before[index] == zero() and after[index] == extra[index - start]
+    } else {
+      after[index] == before[index]
+    }
+  }
+
+  claim sum_of(after) == sum_of(before).plus(sum_of(extra))
+
+  (early, late) = (before[..start], before[end..])
+  same_sum(before, early + before[start..end] + late)
+  same_sum(after, early + extra + late)
+  sums_join(early, before[start..end])
+  sums_join(early + before[start..end], late)
+  sums_join(early, extra)
+  sums_join(early + extra, late)
+  zeros_add_nothing(before[start..end], extra.size)
+  zero_laws(sum_of(early))
+  sums_swap(sum_of(early), sum_of(extra), sum_of(late))
+}

@@ -246,3 +246,27 @@ internal proof fn Curve.piece_is_convex(self, index: Int) {
   claim zero().at_most(piece.quadratic.value()) and piece.start.value().at_most(piece.end.value())
   claim piece.quadratic.value() == zero() or piece.start.value().below(piece.end.value())
 }
+
+internal proof fn Curve.supplies_the_best(self, price: Rational) {
+  spec (least, most) = (@supplied(price, false), @supplied(price, true))
+
+  claim @low().at_most(least) and least.at_most(most) and most.at_most(@high())
+  claim every x: Rational {
+    (least.at_most(x) and x.at_most(most)) == @earns_most(x, price)
+  }
+
+  supplied_is_supply_end(self, price, false)
+  supplied_is_supply_end(self, price, true)
+  best_amounts_lie_between(self, price, least, most)
+}
+
+internal proof fn Curve.supply_never_falls(self, cheap: Rational, dear: Rational) {
+  require cheap.below(dear)
+  claim @supplied(cheap, true).at_most(@supplied(dear, false))
+
+  (x, y) = (@supplied(cheap, true), @supplied(dear, false))
+  supplied_is_supply_end(self, cheap, true)
+  supplied_is_supply_end(self, dear, false)
+  prove @profit(y, cheap).at_most(@profit(x, cheap)) and @profit(x, dear).at_most(@profit(y, dear))
+  laws.dearer_buys_more(x, y, @cost(x), @cost(y), cheap, dear)
+}
