@@ -9,6 +9,8 @@ import ./rational as laws { Rational, sum_of, sum_of_first, zero }
 
 // `curve` gives the cheapest cost of each total that the sources can meet together.
 pub type Pool { pub readonly sources: List<Curve>, pub readonly curve: Curve }
+  claim @curve.low() == lowest(@sources) and @curve.high() == highest(@sources)
+  claim slopes_clear(@curve, @sources)
 
 // The shares are in the order of the pool's sources. `price` is the pooled curve's slope at the
 // total, and each source would choose its share if it were paid that for each unit.
@@ -24,17 +26,35 @@ OutOfRange is Shown {
 
 // With no sources, the only total is 0, and it costs nothing.
 pub fn Pool.new(take sources: List<Curve>) -> Pool {
+  claim result.sources == old sources
+  claim never panics except ["deep recursion"]
+
   start_cost = Fraction.sum(sources.map(source => source.pieces[0].cost_at(source.range().low)))
-  curve = Curve.of_supply(total_supply(sources), start_cost) catch refusal {
+  offers = total_supply(sources)
+  curve = Curve.of_supply(offers, start_cost) catch refusal {
     panic("a sum of supplies never falls, but {refusal}")
   }
 
+  proof offers_make_slopes_clear(curve, sources, offers)
   Pool { sources, curve }
 }
 
 // Returns the cheapest way for the sources to meet this total.
 pub fn Pool.split(self, total: Fraction) -> Split fails OutOfRange {
+  claim never panics except ["deep recursion"]
   claim succeeds == @curve.allows(total.value())
+
+  // A total is only refused if there's no way to meet it.
+  claim if fails {
+    every shares: List<Rational> { not @is_met_by(shares, total.value()) }
+  }
+
+  claim if fails problem {
+    problem.total == total
+      and problem.range.low.value() == lowest(@sources)
+      and problem.range.high.value() == highest(@sources)
+  }
+
   claim if succeeds { @is_met_by(values(result.shares), total.value()) }
   claim if succeeds { result.cost.value() == @cost_of(values(result.shares)) }
 
@@ -53,8 +73,10 @@ pub fn Pool.split(self, total: Fraction) -> Split fails OutOfRange {
 
   claim if succeeds { @curve.is_marginal_cost(total.value(), result.price.value()) }
 
+  proof met_totals_are_allowed(self, total.value())
   price = @curve.slope_at(total) else fail OutOfRange { total, range: @curve.range() }
   supplies = @sources.map(source => source.supply_at(price))
+  proof ranges_add_up(supplies, @sources, price.value())
   shares = share_out(supplies, total) else panic("the sources can supply a total at its own price")
 
   // Each source is at its best at one price, which is what makes the split the cheapest.
@@ -65,6 +87,7 @@ pub fn Pool.split(self, total: Fraction) -> Split fails OutOfRange {
 
 fn Pool.total_cost(self, shares: [Fraction]) -> Fraction {
   require shares.size == @sources.size
+  proved require every index, source in @sources { source.allows(shares[index].value()) }
   claim result.value() == @cost_of(values(shares))
 
   var cost = Fraction(0)
@@ -82,10 +105,15 @@ fn Pool.total_cost(self, shares: [Fraction]) -> Fraction {
 // Each is the same part of the way through its range, so that the order favors nobody.
 fn share_out(ranges: [Range], total: Fraction) -> List<Fraction>? {
   proved require every range in ranges { range.low.value().at_most(range.high.value()) }
+  claim (result is not none)
+    == (sum_of(lows_of(ranges)).at_most(total.value())
+      and total.value().at_most(sum_of(highs_of(ranges))))
   claim if result is some(shares) { is_shared_out(ranges, values(shares), total.value()) }
 
   lows = ranges.map(range => range.low)
   highs = ranges.map(range => range.high)
+  proof laws.same_sum(values(lows), lows_of(ranges))
+  proof laws.same_sum(values(highs), highs_of(ranges))
   least = Fraction.sum(lows)
   most = Fraction.sum(highs)
   if total.is_less_than(least) or most.is_less_than(total) { return none }
@@ -268,4 +296,10 @@ spec fn supplied(sources: [Curve], price: Rational, takes_ties: Bool) -> Rationa
 // At this price, the sources would together choose to make this total.
 spec fn clears(sources: [Curve], total: Rational, price: Rational) -> Bool {
   supplied(sources, price, false).at_most(total) and total.at_most(supplied(sources, price, true))
+}
+
+spec fn slopes_clear(curve: Curve, sources: [Curve]) -> Bool {
+  every total: Rational {
+    if curve.allows(total) { clears(sources, total, curve.slope(total)) }
+  }
 }

@@ -29,6 +29,11 @@ fn Curve.supply_end(self, price: Fraction, takes_ties: Bool) -> Fraction {
   end = if index == @pieces.size {
     @range().high
   } else if pays(@pieces[index].slope_at(@pieces[index].start), price, takes_ties) {
+    proof @pieces[index].is_convex_between(
+      price.value(),
+      @pieces[index].start.value(),
+      @pieces[index].end.value(),
+    )
     @pieces[index].amount_at_slope(price)
   } else {
     @pieces[index].start

@@ -8,6 +8,33 @@ spec fn is_shared_out(ranges: [Range], shares: [Rational], total: Rational) -> B
     and every index, range in ranges { range.covers(shares[index]) }
 }
 
+spec fn lows_of(ranges: [Range]) -> [Rational] { ranges.map(range => range.low.value()) }
+
+spec fn highs_of(ranges: [Range]) -> [Rational] { ranges.map(range => range.high.value()) }
+
+proof fn ranges_add_up(ranges: [Range], sources: [Curve], price: Rational) {
+  require ranges.size == sources.size
+  require every index, source in sources {
+    ranges[index].low.value() == source.supplied(price, false)
+      and ranges[index].high.value() == source.supplied(price, true)
+  }
+
+  claim sum_of(lows_of(ranges)) == supplied(sources, price, false)
+  claim sum_of(highs_of(ranges)) == supplied(sources, price, true)
+
+  laws.same_sum(lows_of(ranges), sources.map(source => source.supplied(price, false)))
+  laws.same_sum(highs_of(ranges), sources.map(source => source.supplied(price, true)))
+}
+
+proof fn met_totals_are_allowed(pool: Pool, total: Rational) {
+  claim every shares: List<Rational> {
+    if pool.is_met_by(shares, total) { pool.curve.allows(total) }
+  } by {
+    laws.sums_are_in_order(pool.sources.map(source => source.low()), shares)
+    laws.sums_are_in_order(shares, pool.sources.map(source => source.high()))
+  }
+}
+
 spec fn part_way(low: Rational, high: Rational, part: Rational) -> Rational {
   low.plus(part.times(high.minus(low)))
 }

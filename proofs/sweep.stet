@@ -274,3 +274,37 @@ proof fn climb_clears(changes: [SupplyChange], sources: [Curve], before: Offer, 
     supply_is_in_range(sources, price)
   }
 }
+
+proof fn slope_clears(curve: Curve, sources: [Curve], offers: [Offer], index: Int, x: Rational) {
+  require curve.has_offers(offers), all_clear(sources, offers), 0 <= index < offers.size
+  require curve.low().below(offers[index].amount.value())
+  require curve.low().at_most(x), x.at_most(offers[index].amount.value())
+  decreases index
+  claim clears(sources, x, curve.slope(x))
+
+  (before, after) = (offers[index - 1], offers[index])
+  if curve.low().below(before.amount.value()) and x.at_most(before.amount.value()) {
+    slope_clears(curve, sources, offers, index - 1, x)
+  } else {
+    prove before.passes(after, x)
+      and curve.runs_between(before, after)
+      and clears_between(sources, before, after)
+    prove curve.is_on_line(before, after, x) and clears(sources, x, before.price_toward(after, x))
+  }
+}
+
+proof fn offers_make_slopes_clear(curve: Curve, sources: [Curve], offers: [Offer]) {
+  require curve.has_offers(offers), all_clear(sources, offers)
+  require curve.low() == lowest(sources), curve.high() == highest(sources)
+  claim slopes_clear(curve, sources)
+
+  prove every total: Rational {
+    if curve.allows(total) { clears(sources, total, curve.slope(total)) }
+  } by {
+    if curve.low().below(curve.high()) {
+      slope_clears(curve, sources, offers, offers.size - 1, total)
+    } else {
+      supply_is_in_range(sources, curve.slope(total))
+    }
+  }
+}

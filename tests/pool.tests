@@ -22,6 +22,16 @@ test "quadratic pieces share the load until one is full" {
 
 test "a pool of nothing meets only a total of 0" { expect Pool([]).curve == Curve.fixed("0", "0") }
 
+test "a pool keeps its sources, and reaches from their lowest total to their highest" (
+  fleet: Fleet,
+) {
+  curves = fleet.curves()
+  pool = Pool(curves)
+  expect pool.sources == curves
+  expect pool.curve.range().low == Fraction.sum(curves.map(curve => curve.range().low))
+  expect pool.curve.range().high == Fraction.sum(curves.map(curve => curve.range().high))
+}
+
 test "a pool of one source has that source's curve" (sketch: Sketch) {
   expect Pool([sketch.curve()]).curve == sketch.curve()
 }
