@@ -7,6 +7,9 @@ import ./curve
 import ./fraction
 import ./piece
 import ./pool
+import ./rational
+
+pub type Rational = rational.Rational
 
 pub type Fraction = fraction.Fraction
 pub type Piece = piece.Piece

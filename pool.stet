@@ -1,6 +1,6 @@
 // Several sources that share one load.
 
-part proofs/pool, proofs/changes, proofs/sweep
+part proofs/pool, proofs/changes, proofs/sweep, proofs/cheapest
 
 import ./curve { Curve, Offer, Range }
 import ./fraction { Fraction, values }
@@ -11,6 +11,7 @@ import ./rational as laws { Rational, sum_of, sum_of_first, zero }
 pub type Pool { pub readonly sources: List<Curve>, pub readonly curve: Curve }
   claim @curve.low() == lowest(@sources) and @curve.high() == highest(@sources)
   claim slopes_clear(@curve, @sources)
+  claim has_costs_of_fair_shares(@curve, @sources)
 
 // The shares are in the order of the pool's sources. `price` is the pooled curve's slope at the
 // total, and each source would choose its share if it were paid that for each unit.
@@ -29,14 +30,30 @@ pub fn Pool.new(take sources: List<Curve>) -> Pool {
   claim result.sources == old sources
   claim never panics except ["deep recursion"]
 
-  start_cost = Fraction.sum(sources.map(source => source.pieces[0].cost_at(source.range().low)))
+  start_costs = sources.map(source => source.pieces[0].cost_at(source.range().low))
+  start_cost = Fraction.sum(start_costs)
   offers = total_supply(sources)
   curve = Curve.of_supply(offers, start_cost) catch refusal {
     panic("a sum of supplies never falls, but {refusal}")
   }
 
   proof offers_make_slopes_clear(curve, sources, offers)
+  proof start_costs_add_up(sources, values(start_costs))
+  proof same_slopes_same_costs(curve, sources)
   Pool { sources, curve }
+}
+
+// However the sources share a total, the pooled curve allows it, and costs no more than they do.
+pub proof fn Pool.no_shares_cost_less(self, shares: [Rational], total: Rational) {
+  require meets(@sources, shares, total)
+  claim @curve.allows(total) and @curve.cost(total).at_most(cost_of(@sources, shares))
+
+  met_total_is_allowed(self, shares, total)
+  price = @curve.slope(total)
+  fair = fair_shares(@sources, total, price)
+  fair_shares_are_best(@sources, total, price)
+  earn_most_together(@sources, shares.size, fair, shares, price)
+  laws.differences(price.times(total), cost_of(@sources, fair), cost_of(@sources, shares))
 }
 
 // Returns the cheapest way for the sources to meet this total.
@@ -46,7 +63,7 @@ pub fn Pool.split(self, total: Fraction) -> Split fails OutOfRange {
 
   // A total is only refused if there's no way to meet it.
   claim if fails {
-    every shares: List<Rational> { not @is_met_by(shares, total.value()) }
+    every shares: List<Rational> { not meets(@sources, shares, total.value()) }
   }
 
   claim if fails problem {
@@ -55,13 +72,19 @@ pub fn Pool.split(self, total: Fraction) -> Split fails OutOfRange {
       and problem.range.high.value() == highest(@sources)
   }
 
-  claim if succeeds { @is_met_by(values(result.shares), total.value()) }
-  claim if succeeds { result.cost.value() == @cost_of(values(result.shares)) }
+  claim if succeeds { meets(@sources, values(result.shares), total.value()) }
+  claim if succeeds {
+    result.cost.value() == cost_of(@sources, values(result.shares))
+  }
+
+  claim if succeeds { result.cost.value() == @curve.cost(total.value()) }
 
   // No shift between the sources, small or large, lowers the cost.
   claim if succeeds {
     every other: List<Rational> {
-      if @is_met_by(other, total.value()) { result.cost.value().at_most(@cost_of(other)) }
+      if meets(@sources, other, total.value()) {
+        result.cost.value().at_most(cost_of(@sources, other))
+      }
     }
   }
 
@@ -72,27 +95,37 @@ pub fn Pool.split(self, total: Fraction) -> Split fails OutOfRange {
   }
 
   claim if succeeds { @curve.is_marginal_cost(total.value(), result.price.value()) }
+  claim if succeeds {
+    values(result.shares) == fair_shares(@sources, total.value(), @curve.slope(total.value()))
+  }
 
-  proof met_totals_are_allowed(self, total.value())
+  prove every other: List<Rational> {
+    if meets(@sources, other, total.value()) { @curve.allows(total.value()) }
+  } by {
+    met_total_is_allowed(self, other, total.value())
+  }
+
   price = @curve.slope_at(total) else fail OutOfRange { total, range: @curve.range() }
   supplies = @sources.map(source => source.supply_at(price))
   proof ranges_add_up(supplies, @sources, price.value())
   shares = share_out(supplies, total) else panic("the sources can supply a total at its own price")
 
+  proof are_fair_shares(values(shares), @sources, total.value(), price.value())
+
   // Each source is at its best at one price, which is what makes the split the cheapest.
-  prove all_earn_most(self, values(shares), price.value())
-  proof one_price_is_cheapest(self, values(shares), price.value())
+  prove all_earn_most(@sources, values(shares), price.value())
+  proof one_price_is_cheapest(@sources, values(shares), price.value())
   Split { shares, cost: @total_cost(shares), price }
 }
 
 fn Pool.total_cost(self, shares: [Fraction]) -> Fraction {
   require shares.size == @sources.size
   proved require every index, source in @sources { source.allows(shares[index].value()) }
-  claim result.value() == @cost_of(values(shares))
+  claim result.value() == cost_of(@sources, values(shares))
 
   var cost = Fraction(0)
   for index, source in @sources {
-    invariant cost.value() == sum_of_first(index, @costs(values(shares)))
+    invariant cost.value() == sum_of_first(index, costs(@sources, values(shares)))
 
     cost =
       cost.add(source.cost_at(shares[index]) else panic("a share is within its source's range"))
@@ -109,6 +142,12 @@ fn share_out(ranges: [Range], total: Fraction) -> List<Fraction>? {
     == (sum_of(lows_of(ranges)).at_most(total.value())
       and total.value().at_most(sum_of(highs_of(ranges))))
   claim if result is some(shares) { is_shared_out(ranges, values(shares), total.value()) }
+  claim if result is some(shares) {
+    fair = part_reaching(sum_of(lows_of(ranges)), sum_of(highs_of(ranges)), total.value())
+    every index, range in ranges {
+      shares[index].value() == part_way(range.low.value(), range.high.value(), fair)
+    }
+  }
 
   lows = ranges.map(range => range.low)
   highs = ranges.map(range => range.high)
@@ -263,26 +302,26 @@ fn supply_changes(source: Curve) -> List<SupplyChange> {
 // The claims above are written in terms of these definitions, which are never compiled.
 
 // Each source has a share that it allows, and the shares add up to the total.
-spec fn Pool.is_met_by(self, shares: [Rational], total: Rational) -> Bool {
-  shares.size == @sources.size
+spec fn meets(sources: [Curve], shares: [Rational], total: Rational) -> Bool {
+  shares.size == sources.size
     and sum_of(shares) == total
-    and every index, source in @sources { source.allows(shares[index]) }
+    and every index, source in sources { source.allows(shares[index]) }
 }
 
-spec fn Pool.cost_of(self, shares: [Rational]) -> Rational {
-  require shares.size == @sources.size
+spec fn cost_of(sources: [Curve], shares: [Rational]) -> Rational {
+  require shares.size == sources.size
 
-  sum_of(@costs(shares))
+  sum_of(costs(sources, shares))
 }
 
-spec fn Pool.costs(self, shares: [Rational]) -> [Rational] {
+spec fn costs(sources: [Curve], shares: [Rational]) -> [Rational] {
   opaque
 
-  require shares.size == @sources.size
+  require shares.size == sources.size
   claim result.size == shares.size
-  claim every index in 0..shares.size { result[index] == @sources[index].cost(shares[index]) }
+  claim every index in 0..shares.size { result[index] == sources[index].cost(shares[index]) }
 
-  range_list(0, shares.size).map(index => @sources[index].cost(shares[index]))
+  range_list(0, shares.size).map(index => sources[index].cost(shares[index]))
 }
 
 spec fn lowest(sources: [Curve]) -> Rational { sum_of(sources.map(source => source.low())) }
@@ -301,5 +340,31 @@ spec fn clears(sources: [Curve], total: Rational, price: Rational) -> Bool {
 spec fn slopes_clear(curve: Curve, sources: [Curve]) -> Bool {
   every total: Rational {
     if curve.allows(total) { clears(sources, total, curve.slope(total)) }
+  }
+}
+
+// Each source goes the same part of the way through the amounts that it would choose at this price.
+spec fn fair_shares(sources: [Curve], total: Rational, price: Rational) -> [Rational] {
+  part = part_reaching(supplied(sources, price, false), supplied(sources, price, true), total)
+  sources.map(source => share_of(source, price, part))
+}
+
+spec fn share_of(source: Curve, price: Rational, part: Rational) -> Rational {
+  part_way(source.supplied(price, false), source.supplied(price, true), part)
+}
+
+spec fn part_way(low: Rational, high: Rational, part: Rational) -> Rational {
+  low.plus(part.times(high.minus(low)))
+}
+
+spec fn part_reaching(low: Rational, high: Rational, x: Rational) -> Rational {
+  x.minus(low).divided_by(high.minus(low))
+}
+
+spec fn has_costs_of_fair_shares(curve: Curve, sources: [Curve]) -> Bool {
+  every total: Rational {
+    if curve.allows(total) {
+      curve.cost(total) == cost_of(sources, fair_shares(sources, total, curve.slope(total)))
+    }
   }
 }

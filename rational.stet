@@ -52,7 +52,7 @@ pub spec fn Rational.times(self, other: Rational) -> Rational {
 pub spec fn Rational.divided_by(self, other: Rational) -> Rational {
   opaque
 
-  claim if other != zero() { result.times(other) == self }
+  claim if other == zero() { result == zero() } else { result.times(other) == self }
 
   proof ratio_is(self, @top, @bottom)
   proof ratio_is(other, other.top, other.bottom)

@@ -26,17 +26,24 @@ proof fn ranges_add_up(ranges: [Range], sources: [Curve], price: Rational) {
   laws.same_sum(highs_of(ranges), sources.map(source => source.supplied(price, true)))
 }
 
-proof fn met_totals_are_allowed(pool: Pool, total: Rational) {
-  claim every shares: List<Rational> {
-    if pool.is_met_by(shares, total) { pool.curve.allows(total) }
-  } by {
-    laws.sums_are_in_order(pool.sources.map(source => source.low()), shares)
-    laws.sums_are_in_order(shares, pool.sources.map(source => source.high()))
-  }
+proof fn are_fair_shares(shares: [Rational], sources: [Curve], total: Rational, price: Rational) {
+  spec part = part_reaching(supplied(sources, price, false), supplied(sources, price, true), total)
+
+  require shares.size == sources.size
+  require every index, source in sources { shares[index] == share_of(source, price, part) }
+
+  claim shares == fair_shares(sources, total, price)
+
+  fair = fair_shares(sources, total, price)
+  prove fair.size == shares.size and every index in 0..shares.size { shares[index] == fair[index] }
 }
 
-spec fn part_way(low: Rational, high: Rational, part: Rational) -> Rational {
-  low.plus(part.times(high.minus(low)))
+proof fn met_total_is_allowed(pool: Pool, shares: [Rational], total: Rational) {
+  require meets(pool.sources, shares, total)
+  claim pool.curve.allows(total)
+
+  laws.sums_are_in_order(pool.sources.map(source => source.low()), shares)
+  laws.sums_are_in_order(shares, pool.sources.map(source => source.high()))
 }
 
 spec fn is_proper(part: Rational) -> Bool { 0 <= part.top <= part.bottom }
@@ -123,69 +130,76 @@ proof fn equal_parts_share_out(
   }
 }
 
-spec fn all_earn_most(pool: Pool, shares: [Rational], price: Rational) -> Bool {
-  shares.size == pool.sources.size
-    and every index, source in pool.sources { source.earns_most(shares[index], price) }
+spec fn all_earn_most(sources: [Curve], shares: [Rational], price: Rational) -> Bool {
+  shares.size == sources.size
+    and every index, source in sources { source.earns_most(shares[index], price) }
 }
 
-spec fn profit_of_first(pool: Pool, count: Int, shares: [Rational], price: Rational) -> Rational {
-  require shares.size == pool.sources.size, 0 <= count <= shares.size
+spec fn profit_of_first(
+  sources: [Curve],
+  count: Int,
+  shares: [Rational],
+  price: Rational,
+) -> Rational {
+  require shares.size == sources.size, 0 <= count <= shares.size
 
-  price.times(sum_of_first(count, shares)).minus(sum_of_first(count, pool.costs(shares)))
+  price.times(sum_of_first(count, shares)).minus(sum_of_first(count, costs(sources, shares)))
 }
 
-proof fn profit_adds_up(pool: Pool, count: Int, shares: [Rational], price: Rational) {
-  require shares.size == pool.sources.size, 0 <= count < shares.size
-  claim profit_of_first(pool, count + 1, shares, price)
-    == profit_of_first(pool, count, shares, price)
-      .plus(pool.sources[count].profit(shares[count], price))
+proof fn profit_adds_up(sources: [Curve], count: Int, shares: [Rational], price: Rational) {
+  require shares.size == sources.size, 0 <= count < shares.size
+  claim profit_of_first(sources, count + 1, shares, price)
+    == profit_of_first(sources, count, shares, price)
+      .plus(sources[count].profit(shares[count], price))
 
   amount = sum_of_first(count, shares)
-  cost = sum_of_first(count, pool.costs(shares))
+  cost = sum_of_first(count, costs(sources, shares))
   laws.products_distribute(price, amount, shares[count])
   laws.sums_regroup(
     price.times(amount),
     cost,
     price.times(shares[count]),
-    pool.costs(shares)[count],
+    costs(sources, shares)[count],
   )
 }
 
 proof fn earn_most_together(
-  pool: Pool,
+  sources: [Curve],
   count: Int,
   shares: [Rational],
   other: [Rational],
   price: Rational,
 ) {
-  require all_earn_most(pool, shares, price), pool.is_met_by(other, sum_of(shares))
+  require all_earn_most(sources, shares, price), meets(sources, other, sum_of(other))
   require 0 <= count <= shares.size
   decreases count
-  claim profit_of_first(pool, count, other, price)
-    .at_most(profit_of_first(pool, count, shares, price))
+  claim profit_of_first(sources, count, other, price)
+    .at_most(profit_of_first(sources, count, shares, price))
 
   if count > 0 {
     last = count - 1
-    earn_most_together(pool, last, shares, other, price)
-    profit_adds_up(pool, last, shares, price)
-    profit_adds_up(pool, last, other, price)
+    earn_most_together(sources, last, shares, other, price)
+    profit_adds_up(sources, last, shares, price)
+    profit_adds_up(sources, last, other, price)
     laws.sums_regroup(
-      profit_of_first(pool, last, other, price),
-      profit_of_first(pool, last, shares, price),
-      pool.sources[last].profit(other[last], price),
-      pool.sources[last].profit(shares[last], price),
+      profit_of_first(sources, last, other, price),
+      profit_of_first(sources, last, shares, price),
+      sources[last].profit(other[last], price),
+      sources[last].profit(shares[last], price),
     )
   }
 }
 
 // Every split of the same total is paid the same, so the one that earns the most costs the least.
-proof fn one_price_is_cheapest(pool: Pool, shares: [Rational], price: Rational) {
-  require all_earn_most(pool, shares, price)
+proof fn one_price_is_cheapest(sources: [Curve], shares: [Rational], price: Rational) {
+  require all_earn_most(sources, shares, price)
   claim every other: List<Rational> {
-    if pool.is_met_by(other, sum_of(shares)) { pool.cost_of(shares).at_most(pool.cost_of(other)) }
+    if meets(sources, other, sum_of(shares)) {
+      cost_of(sources, shares).at_most(cost_of(sources, other))
+    }
   } by {
-    earn_most_together(pool, shares.size, shares, other, price)
+    earn_most_together(sources, shares.size, shares, other, price)
     pay = price.times(sum_of(shares))
-    laws.differences(pay, pool.cost_of(shares), pool.cost_of(other))
+    laws.differences(pay, cost_of(sources, shares), cost_of(sources, other))
   }
 }

@@ -300,7 +300,18 @@ pub proof fn quotient_is_unique(a: Rational, divisor: Rational, quotient: Ration
   require divisor != zero(), quotient.times(divisor) == a
   claim quotient.equals(a.divided_by(divisor))
 
-  as_integers([divisor, quotient, a.divided_by(divisor)], [], [])
+  other = a.divided_by(divisor)
+  unfold quotient.times(divisor)
+  unfold other.times(divisor)
+  ratio_is(divisor, divisor.top, divisor.bottom)
+  ratio_equality(divisor.top, divisor.bottom, 0, 1)
+  ratio_equality(
+    quotient.top * divisor.top,
+    quotient.bottom * divisor.bottom,
+    other.top * divisor.top,
+    other.bottom * divisor.bottom,
+  )
+  has_one_form(quotient, other)
 }
 
 pub proof fn products_commute(a: Rational, b: Rational) { claim a.times(b) == b.times(a) }
@@ -412,4 +423,52 @@ pub proof fn gaps_add(a: Rational, b: Rational, c: Rational) {
   claim b.minus(a).plus(c.minus(b)).equals(c.minus(a))
 
   as_integers([a, b, c], [], [])
+}
+
+// Doubling a positive number often enough takes it past any other.
+
+pub spec fn doubled(a: Rational, times: Int) -> Rational {
+  if times <= 0 { a } else { doubled(a, times - 1).plus(doubled(a, times - 1)) }
+}
+
+pub proof fn doubling_distributes(a: Rational, b: Rational, times: Int) {
+  require times >= 0
+  decreases times
+  claim doubled(a.plus(b), times) == doubled(a, times).plus(doubled(b, times))
+
+  if times > 0 {
+    doubling_distributes(a, b, times - 1)
+    (x, y) = (doubled(a, times - 1), doubled(b, times - 1))
+    sums_regroup(x, y, x, y)
+  }
+}
+
+proof fn doubling_grows(a: Rational, times: Int) {
+  require zero().below(a), times >= 0
+  decreases times
+  claim ratio(times + 1, a.bottom).at_most(doubled(a, times))
+
+  if times == 0 {
+    ratio_is(a, a.top, a.bottom)
+    ratio_order(a.top, a.bottom, 0, 1)
+    same_bottom(1, a.top, a.bottom)
+  } else {
+    doubling_grows(a, times - 1)
+    (least, last) = (ratio(times, a.bottom), doubled(a, times - 1))
+    sums_regroup(least, last, least, last)
+    same_bottom(times, times, a.bottom)
+    same_bottom(times + 1, times + times, a.bottom)
+  }
+}
+
+pub spec fn doublings_to_pass(a: Rational, limit: Rational) -> Int { max(limit.top, 0) * a.bottom }
+
+pub proof fn doubling_passes_any(a: Rational, limit: Rational) {
+  require zero().below(a)
+  claim limit.below(doubled(a, doublings_to_pass(a, limit)))
+
+  times = doublings_to_pass(a, limit)
+  doubling_grows(a, times)
+  ratio_is(limit, limit.top, limit.bottom)
+  ratio_order(times + 1, a.bottom, limit.top, limit.bottom)
 }
