@@ -1,6 +1,6 @@
 // Several sources that share one load.
 
-part proofs/pool, proofs/changes, proofs/sweep, proofs/cheapest
+part proofs/pool, proofs/changes, proofs/sweep, proofs/cheapest, proofs/order
 
 import ./curve { Curve, Offer, Range }
 import ./fraction { Fraction, values }
@@ -54,6 +54,43 @@ pub proof fn Pool.no_shares_cost_less(self, shares: [Rational], total: Rational)
   fair_shares_are_best(@sources, total, price)
   earn_most_together(@sources, shares.size, fair, shares, price)
   laws.differences(price.times(total), cost_of(@sources, fair), cost_of(@sources, shares))
+}
+
+pub proof fn pooling_ignores_order(sources: List<Curve>, reordered: List<Curve>) {
+  require is_permutation(sources, reordered)
+  claim Pool(sources).curve == Pool(reordered).curve by {
+    same_sources_same_curve(Pool(sources), Pool(reordered))
+  }
+}
+
+// A pool's curve can stand in for its sources.
+pub proof fn pooling_ignores_grouping(group: Pool, nested: Pool, flat: Pool, others: List<Curve>) {
+  require nested.sources == [group.curve] + others, flat.sources == group.sources + others
+  claim nested.curve == flat.curve
+
+  prove every total: Rational { matches_at(nested, flat, total) } by {
+    if nested.curve.allows(total) { flat_costs_no_more(group, nested, flat, others, total) }
+    if flat.curve.allows(total) { nested_costs_no_more(group, nested, flat, others, total) }
+  }
+
+  nested.curve.equals_by_costs(flat.curve)
+}
+
+// A source gets the same share wherever it's listed.
+pub proof fn splitting_ignores_order(a: Pool, b: Pool, total: Fraction, i: Int, j: Int) {
+  require is_permutation(a.sources, b.sources), 0 <= i < a.sources.size, 0 <= j < b.sources.size
+  require a.sources[i] == b.sources[j]
+  require a.curve.allows(total.value())
+  claim a.split(total).shares[i] == b.split(total).shares[j] by {
+    same_sources_same_curve(a, b)
+    price = a.curve.slope(total.value())
+    supply_ignores_order(a.sources, b.sources, price)
+    (first, second) = (a.split(total).shares, b.split(total).shares)
+    prove fair_shares(a.sources, total.value(), price)[i]
+      == fair_shares(b.sources, total.value(), price)[j]
+    prove values(first)[i] == values(second)[j]
+    first[i].equals_by_value(second[j])
+  }
 }
 
 // Returns the cheapest way for the sources to meet this total.
