@@ -4,6 +4,7 @@ part of curve
 
 // The sum allows the amounts that both curves do, and is none if there are no such amounts.
 pub fn Curve.add(self, other: Curve) -> Curve? {
+  claim never panics except ["deep recursion"]
   claim if result is some(sum) {
     every x: Rational { adds_up_at(sum, self, other, x) }
   } else {
@@ -29,17 +30,21 @@ fn add_pieces(left: Curve, right: Curve) -> List<Piece> {
   claim result.size > 0 and result[0].start.value() == shared_low(left, right)
   claim result[result.size - 1].end.value() == shared_high(left, right)
   claim every sum in result { adds_two_pieces(sum, left, right) }
+  claim is_sound_before(result, result.size)
 
   var sums = List<Piece>(), i = 0, j = 0
   while i < left.pieces.size and j < right.pieces.size {
     invariant reached(sums, left, right) == corner(left, i).max(corner(right, j))
     invariant reached(sums, left, right).at_most(shared_high(left, right))
     invariant sums.size == 0 or sums[0].start.value() == shared_low(left, right)
+    invariant is_sound_before(sums, sums.size)
+    invariant sums.size == 0 or ends_as_both_do(sums[sums.size - 1], left, right)
 
     proof piece_is_between_corners(left, i)
     proof piece_is_between_corners(right, j)
     if left.pieces[i].add(right.pieces[j]) is some(sum) {
       proof is_sum_of_two_pieces(sum, left, right, i, j)
+      proof sum_bends_as_both_do(sum, left, right, i, j)
       sums.push(sum)
     }
 

@@ -19,6 +19,8 @@ import ./rational as laws { Rational, zero }
 pub data Range { low: Fraction, high: Fraction }
 
 pub fn Range.has(self, amount: Fraction) -> Bool {
+  claim result == @covers(amount.value())
+
   @low.is_at_most(amount) and amount.is_at_most(@high)
 }
 
@@ -61,6 +63,7 @@ pub proof fn Curve.equals_by_costs(self, other: Curve) {
 // Each piece has to start at the amount and the cost at which the one before it ends. A piece may
 // end where it starts only if it's the whole curve.
 pub fn Curve.new(pieces: [Piece]) -> Curve fails Refusal {
+  claim never panics except ["deep recursion"]
   claim succeeds
     == (pieces.size > 0 and (is_one_amount(pieces) or is_sound_before(pieces, pieces.size)))
   claim if succeeds { result.follows(pieces) }
@@ -92,6 +95,7 @@ pub fn Curve.new(pieces: [Piece]) -> Curve fails Refusal {
 
 // The curve of a source that always takes exactly this amount.
 pub fn Curve.fixed(amount: Fraction, cost: Fraction) -> Curve {
+  claim never panics except ["deep recursion"]
   claim result.pieces.size == 1
     and result.pieces[0].start == amount
     and result.pieces[0].end == amount
@@ -105,6 +109,7 @@ pub fn Curve.fixed(amount: Fraction, cost: Fraction) -> Curve {
 
 // Joins the points, whose amounts have to rise, with straight pieces.
 pub fn Curve.through(points: [Point]) -> Curve fails Refusal {
+  claim never panics except ["deep recursion"]
   claim succeeds == (points.size > 0 and points_are_sound_before(points, points.size))
   claim if succeeds { result.joins(points) }
   claim if fails refusal {
@@ -204,11 +209,14 @@ fn merge_neighbors(pieces: [Piece]) -> List<Piece> {
 
 // Returns the amounts that the curve allows.
 pub fn Curve.range(self) -> Range {
+  claim result.low.value() == @low() and result.high.value() == @high()
+
   Range { low: @pieces[0].start, high: @pieces[@pieces.size - 1].end }
 }
 
 // Returns what this amount costs in all, or none if it's out of range.
 pub fn Curve.cost_at(self, amount: Fraction) -> Fraction? {
+  claim never panics except ["deep recursion"]
   claim (result is not none) == @allows(amount.value())
   claim if result is some(cost) { cost.value() == @cost(amount.value()) }
 
@@ -220,6 +228,7 @@ pub fn Curve.cost_at(self, amount: Fraction) -> Fraction? {
 // Returns the marginal cost at this amount, or none if it's out of range. At a corner, that's the
 // slope before it. A curve of just one amount counts as level.
 pub fn Curve.slope_at(self, amount: Fraction) -> Fraction? {
+  claim never panics except ["deep recursion"]
   claim (result is not none) == @allows(amount.value())
   claim if result is some(slope) { slope.value() == @slope(amount.value()) }
   claim if result is some(slope) { @is_marginal_cost(amount.value(), slope.value()) }

@@ -59,3 +59,49 @@ proof fn sums_of_pieces_add_up(sum: Curve, pieces: [Piece], left: Curve, right: 
     if sum.allows(x) { piece_at_covers(pieces, x) }
   }
 }
+
+spec fn ends_as_both_do(sum: Piece, left: Curve, right: Curve) -> Bool {
+  end = sum.end.value()
+  sum.cost(end) == left.cost(end).plus(right.cost(end))
+    and sum.slope(end) == left.slope(end).plus(right.slope(end))
+}
+
+// At a corner, the curve's slope is the one before it, so a piece that starts there is no flatter.
+proof fn piece_is_no_flatter(curve: Curve, index: Int, x: Rational) {
+  require 0 <= index < curve.pieces.size, curve.pieces[index].covers(x)
+  claim curve.slope(x).at_most(curve.pieces[index].slope(x))
+
+  if curve.takes_slope_from(curve.pieces[index], x) {
+    slope_in_piece(curve, index, x)
+  } else {
+    earns_most_in_piece(curve, index, x)
+    curve.slope_is_marginal_cost(x)
+  }
+}
+
+proof fn sum_bends_as_both_do(sum: Piece, left: Curve, right: Curve, i: Int, j: Int) {
+  require 0 <= i < left.pieces.size, 0 <= j < right.pieces.size
+
+  spec (a, b) = (left.pieces[i], right.pieces[j])
+  spec (start, end) = (sum.start.value(), sum.end.value())
+
+  require sum.is_sum_of(a, b), start.below(end), adds_two_pieces(sum, left, right)
+  require start == a.start.value().max(b.start.value()), end == a.end.value().min(b.end.value())
+
+  claim bends_up(sum) and ends_as_both_do(sum, left, right)
+  claim sum.cost(start) == left.cost(start).plus(right.cost(start))
+  claim left.slope(start).plus(right.slope(start)).at_most(sum.slope(start))
+
+  prove sum.covers(start) and sum.covers(end)
+  laws.zero_laws(zero())
+  laws.sums_regroup(zero(), a.quadratic.value(), zero(), b.quadratic.value())
+
+  sum.slopes_add_up(a, b, end)
+  slope_in_piece(left, i, end)
+  slope_in_piece(right, j, end)
+
+  sum.slopes_add_up(a, b, start)
+  piece_is_no_flatter(left, i, start)
+  piece_is_no_flatter(right, j, start)
+  laws.sums_regroup(left.slope(start), a.slope(start), right.slope(start), b.slope(start))
+}

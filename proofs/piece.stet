@@ -153,6 +153,20 @@ internal proof fn Piece.costs_add_up(self, left: Piece, right: Piece, x: Rationa
   laws.sums_regroup(c, f, x.times(b.plus(a.times(x))), x.times(e.plus(d.times(x))))
 }
 
+internal proof fn Piece.slopes_add_up(self, left: Piece, right: Piece, x: Rational) {
+  require @is_sum_of(left, right)
+  claim @slope(x) == left.slope(x).plus(right.slope(x))
+
+  (a, d) = (left.quadratic.value(), right.quadratic.value())
+  laws.products_distribute(x.plus(x), a, d)
+  laws.sums_regroup(
+    left.linear.value(),
+    right.linear.value(),
+    a.times(x.plus(x)),
+    d.times(x.plus(x)),
+  )
+}
+
 // The slope of the chord from x to y.
 internal spec fn Piece.mean_slope(self, x: Rational, y: Rational) -> Rational {
   @linear.value().plus(@quadratic.value().times(x.plus(y)))
