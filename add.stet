@@ -5,6 +5,7 @@ part of curve
 // The sum allows the amounts that both curves do, and is none if there are no such amounts.
 pub fn Curve.add(self, other: Curve) -> Curve? {
   claim never panics except ["deep recursion"]
+  claim terminates
   claim if result is some(sum) {
     every x: Rational { adds_up_at(sum, self, other, x) }
   } else {

@@ -64,6 +64,7 @@ pub proof fn Curve.equals_by_costs(self, other: Curve) {
 // end where it starts only if it's the whole curve.
 pub fn Curve.new(pieces: [Piece]) -> Curve fails Refusal {
   claim never panics except ["deep recursion"]
+  claim terminates
   claim succeeds
     == (pieces.size > 0 and (is_one_amount(pieces) or is_sound_before(pieces, pieces.size)))
   claim if succeeds { result.follows(pieces) }
@@ -96,6 +97,7 @@ pub fn Curve.new(pieces: [Piece]) -> Curve fails Refusal {
 // The curve of a source that always takes exactly this amount.
 pub fn Curve.fixed(amount: Fraction, cost: Fraction) -> Curve {
   claim never panics except ["deep recursion"]
+  claim terminates
   claim result.pieces.size == 1
     and result.pieces[0].start == amount
     and result.pieces[0].end == amount
@@ -110,6 +112,7 @@ pub fn Curve.fixed(amount: Fraction, cost: Fraction) -> Curve {
 // Joins the points, whose amounts have to rise, with straight pieces.
 pub fn Curve.through(points: [Point]) -> Curve fails Refusal {
   claim never panics except ["deep recursion"]
+  claim terminates
   claim succeeds == (points.size > 0 and points_are_sound_before(points, points.size))
   claim if succeeds { result.joins(points) }
   claim if fails refusal {
@@ -217,6 +220,7 @@ pub fn Curve.range(self) -> Range {
 // Returns what this amount costs in all, or none if it's out of range.
 pub fn Curve.cost_at(self, amount: Fraction) -> Fraction? {
   claim never panics except ["deep recursion"]
+  claim terminates
   claim (result is not none) == @allows(amount.value())
   claim if result is some(cost) { cost.value() == @cost(amount.value()) }
 
@@ -229,6 +233,7 @@ pub fn Curve.cost_at(self, amount: Fraction) -> Fraction? {
 // slope before it. A curve of just one amount counts as level.
 pub fn Curve.slope_at(self, amount: Fraction) -> Fraction? {
   claim never panics except ["deep recursion"]
+  claim terminates
   claim (result is not none) == @allows(amount.value())
   claim if result is some(slope) { slope.value() == @slope(amount.value()) }
   claim if result is some(slope) { @is_marginal_cost(amount.value(), slope.value()) }

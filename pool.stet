@@ -29,6 +29,7 @@ OutOfRange is Shown {
 pub fn Pool.new(take sources: List<Curve>) -> Pool {
   claim result.sources == old sources
   claim never panics except ["deep recursion"]
+  claim terminates
 
   start_costs = sources.map(source => source.pieces[0].cost_at(source.range().low))
   start_cost = Fraction.sum(start_costs)
@@ -96,6 +97,7 @@ pub proof fn splitting_ignores_order(a: Pool, b: Pool, total: Fraction, i: Int, 
 // Returns the cheapest way for the sources to meet this total.
 pub fn Pool.split(self, total: Fraction) -> Split fails OutOfRange {
   claim never panics except ["deep recursion"]
+  claim terminates
   claim succeeds == @curve.allows(total.value())
 
   // A total is only refused if there's no way to meet it.

@@ -9,6 +9,7 @@ pub data Offer { price: Fraction, amount: Fraction }
 // unless the price is the slope of a straight piece, whose units all just break even.
 pub fn Curve.supply_at(self, price: Fraction) -> Range {
   claim never panics except ["deep recursion"]
+  claim terminates
   claim result.low.value().at_most(result.high.value())
   claim every x: Rational { result.covers(x) == @earns_most(x, price.value()) }
   claim result.low.value() == @supplied(price.value(), false)
@@ -75,6 +76,7 @@ fn pays(slope: Fraction, price: Fraction, takes_ties: Bool) -> Bool {
 // price and above the last, the amount stays as it is.
 pub fn Curve.supply(self) -> List<Offer> {
   claim never panics except ["deep recursion"]
+  claim terminates
   claim @has_offers(result) and every offer in result { @would_make(offer) }
   claim result[0].price.value() == @slope(@low())
   claim result[result.size - 1].price.value() == @slope(@high())
@@ -108,6 +110,7 @@ pub proof fn Curve.supply_turns_back(self, start_cost: Fraction) {
 // amounts nor the prices may fall, but either may repeat.
 pub fn Curve.of_supply(offers: [Offer], start_cost: Fraction) -> Curve fails Refusal {
   claim never panics except ["deep recursion"]
+  claim terminates
   claim succeeds == (offers.size > 0 and offers_rise_before(offers, offers.size))
   claim if succeeds {
     result.has_offers(offers) and result.cost(result.low()) == start_cost.value()
