@@ -84,10 +84,30 @@ fn divide_exactly(number: Integer, factor: Integer) -> Integer {
 pub fn Fraction.add(self, other: Fraction) -> Fraction {
   claim result.value() == @value().plus(other.value())
 
+  if @denominator.to_int() is none and other.denominator.to_int() is none {
+    return @add_long(other)
+  }
+
   proof parts_multiply_out(self, other)
   Fraction.of_integers(
     @numerator.mul(other.denominator).add(other.numerator.mul(@denominator)),
     @denominator.mul(other.denominator),
+  )
+}
+
+// The long denominators in a pool share most of their factors. Leaving those out of the products
+// makes the sum much quicker to reduce.
+fn Fraction.add_long(self, other: Fraction) -> Fraction {
+  claim result.value() == @value().plus(other.value())
+
+  common = greatest_common_divisor(@denominator.magnitude, other.denominator.magnitude).to_integer()
+  proof laws.common_factor_divides(@denominator.value(), other.denominator.value(), common.value())
+  mine = divide_exactly(@denominator, common)
+  theirs = divide_exactly(other.denominator, common)
+  proof common_factor_stays_out(self, other, common.value(), mine.value(), theirs.value())
+  Fraction.of_integers(
+    @numerator.mul(theirs).add(other.numerator.mul(mine)),
+    @denominator.mul(theirs),
   )
 }
 

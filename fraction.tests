@@ -14,6 +14,11 @@ test "numbers may outgrow an Int" {
   expect huge.mul(huge).add(huge).div(huge).sub(huge) == Fraction(1)
 }
 
+test "long fractions add up as short ones do" (a: i16, b: Denominator, c: i16, d: Denominator) {
+  (left, right, tiny) = (Fraction(a, b), Fraction(c, d), Fraction(7, 3).mul("1e-40"))
+  expect left.mul(tiny).add(right.mul(tiny)) == left.add(right).mul(tiny)
+}
+
 test "a fraction is in its lowest terms" (top: i16, bottom: Denominator) {
   fraction = Fraction(top, bottom)
   common = Int(top).gcd(bottom) * Int(bottom).sign()

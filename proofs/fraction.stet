@@ -25,3 +25,15 @@ proof fn parts_compare(x: Fraction, y: Fraction) {
 
   laws.ratio_order(a, b, c, d)
 }
+
+proof fn common_factor_stays_out(x: Fraction, y: Fraction, common: Int, mine: Int, theirs: Int) {
+  spec (a, b) = (x.numerator.value(), x.denominator.value())
+  spec (c, d) = (y.numerator.value(), y.denominator.value())
+
+  require common > 0, mine * common == b, theirs * common == d
+
+  claim theirs > 0 and x.value().plus(y.value()) == ratio(a * theirs + c * mine, b * theirs)
+
+  parts_multiply_out(x, y)
+  laws.factor_cancels(a * theirs + c * mine, b * theirs, common)
+}
