@@ -1,4 +1,5 @@
 type Denominator = i16 where it != 0
+type Thousandths = Int where 0 <= it <= 999
 
 test "arithmetic is exact" {
   expect Fraction(1, 10).add(Fraction(2, 10)) == Fraction(3, 10)
@@ -45,6 +46,16 @@ test "decimals and ratios are read exactly" {
   expect Fraction.read("-0") == Fraction(0)
 }
 
+test "any decimal is read as its digits say" (whole: u32, thousandths: Thousandths, exponent: i8) {
+  sign = each("", "+", "-")
+  var expected = Fraction(Int(whole) * 1000 + thousandths, if sign == "-" { -1000 } else { 1000 })
+  for _ in 0..Int(exponent).abs() {
+    expected = expected.mul(if exponent < 0 { Fraction(1, 10) } else { Fraction(10) })
+  }
+
+  expect Fraction.read("{sign}{whole}.{thousandths.zero_pad(3)}e{exponent}") == expected
+}
+
 test "other text isn't read" {
   expect Fraction.read(each("", ".", "1/0", "1/", "/2", "1/2/3", "0.5/2", " 1", "1,000", "inf"))
     is none
@@ -72,6 +83,19 @@ test "rounding goes to the nearest, and a tie to the even digit" {
   expect Fraction(-1, 8).to_fixed(2) == "-0.12"
   expect Fraction(7, 2).to_fixed(0) == "4"
   expect Fraction(-1, 1000).to_fixed(2) == "0.00"
+}
+
+test "any fraction is rounded to the nearest, with all its places" (top: i16, bottom: Denominator) {
+  places = each(0, 1, 3)
+  text = Fraction(top, bottom).to_fixed(places)
+  expect (text.cut('.').1?.size else 0) == places
+
+  scale = Fraction(Int(10).pow(places))
+  units = (Fraction.read(text) else panic("{text} isn't a number")).mul(scale)
+  error = units.sub(Fraction(top, bottom).mul(scale))
+  distance = error.max(error.neg())
+  expect distance.is_less_than("0.5")
+    or (distance == Fraction(1, 2) and not units.numerator.magnitude.is_odd())
 }
 
 test "a float stands for the decimal that it prints as" {
