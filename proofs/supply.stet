@@ -237,7 +237,6 @@ internal proof fn Curve.supplies_all_at(self, price: Rational) {
   pieces_supply_in_turn(self, @pieces.size, price, true)
 }
 
-// Callers outside this module don't see the type's claims in its own terms.
 internal proof fn Curve.piece_is_convex(self, index: Int) {
   require 0 <= index < @pieces.size
 
