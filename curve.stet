@@ -254,8 +254,6 @@ fn Curve.find_piece(self, amount: Fraction) -> Int? {
 
   var low = 0, high = @pieces.size - 1
   while low < high {
-    invariant 0 <= low <= high < @pieces.size
-
     // The amount stays between the start of one bound and the end of the other.
     invariant @pieces[low].start.value().at_most(amount.value())
     invariant low == 0 or @pieces[low].start.value().below(amount.value())

@@ -37,7 +37,6 @@ pub fn greatest_common_divisor(first: Nat, second: Nat) -> Nat {
       proof batch_keeps_gcd(batch, a.value(), b.value())
       (a, b) = batch.apply(a, b)
     } else {
-      proof unfold gcd(a.value(), b.value())
       division = a.div_rem(b) else return a
       (a, b) = (b, division.remainder)
     }
@@ -48,11 +47,7 @@ fn of_words(first: u64, second: u64) -> Nat {
   claim result.value() == gcd(first, second)
 
   var a = first, b = second
-  while b > 0 {
-    invariant gcd(a, b) == gcd(first, second)
-
-    (a, b) = (b, a % b)
-  }
+  while b > 0 { (a, b) = (b, a % b) }
 
   Nat.from_u64(a)
 }
@@ -120,7 +115,6 @@ fn Batch.apply(self, take a: Nat, take b: Nat) -> (Nat, Nat) {
     spec y_done = limbs_value(old_ys[..at])
 
     invariant xs[at..] == old_xs[at..] and ys[at..] == old_ys[at..]
-    invariant -(1 << 33) <= x_carry <= 1 << 33 and -(1 << 33) <= y_carry <= 1 << 33
     invariant is_worth(xs[..at], x_carry, @first(x_done, y_done))
     invariant is_worth(ys[..at], y_carry, @second(x_done, y_done))
 
@@ -150,10 +144,14 @@ fn Batch.apply(self, take a: Nat, take b: Nat) -> (Nat, Nat) {
     (ys[at], y_carry) = (u64.wrap(new_y), Int(new_y >> 64))
   }
 
-  proof big.value_upper_bound(old_xs)
-  proof big.value_upper_bound(old_ys)
-  proof no_carry_is_left(xs, x_carry, first)
-  proof no_carry_is_left(ys, y_carry, second)
+  // Neither number has grown or gone below 0, so each fits in its limbs with no carry left over.
+  proof {
+    big.value_upper_bound(old_xs)
+    big.value_upper_bound(old_ys)
+    no_carry_is_left(xs, x_carry, first)
+    no_carry_is_left(ys, y_carry, second)
+  }
+
   (without_leading_zeros(xs), without_leading_zeros(ys))
 }
 
@@ -161,9 +159,6 @@ fn pad(edit limbs: List<u64>, size: Int) {
   claim limbs.size == max(old limbs.size, size) and limbs_value(limbs) == limbs_value(old limbs)
 
   while limbs.size < size {
-    invariant old limbs.size <= limbs.size <= max(old limbs.size, size)
-    invariant limbs_value(limbs) == limbs_value(old limbs)
-
     proof big.value_after_push(limbs, 0)
     limbs.push(0)
   }
@@ -173,8 +168,6 @@ fn without_leading_zeros(take limbs: List<u64>) -> Nat {
   claim result.value() == limbs_value(old limbs)
 
   while limbs.last() == 0 {
-    invariant limbs_value(limbs) == limbs_value(old limbs)
-
     proof big.prefix_value_step(limbs, limbs.size - 1)
     _ = limbs.pop()
   }

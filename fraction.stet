@@ -29,8 +29,6 @@ internal spec fn Fraction.value(self) -> Rational {
 pub proof fn Fraction.equals_by_value(self, other: Fraction) {
   claim (self == other) == (@value() == other.value())
 
-  laws.ratio_of_reduced(@numerator.value(), @denominator.value())
-  laws.ratio_of_reduced(other.numerator.value(), other.denominator.value())
   @numerator.equals_by_value(other.numerator)
   @denominator.equals_by_value(other.denominator)
 }

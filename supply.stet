@@ -85,9 +85,6 @@ pub fn Curve.supply(self) -> List<Offer> {
   var offers = List<Offer>()
   for index, piece in @pieces {
     invariant offers.size == 2 * index
-    invariant every done in 0..index {
-      spans(@pieces[done], offers[2 * done], offers[2 * done + 1])
-    }
 
     offers.push(Offer { price: piece.slope_at(piece.start), amount: piece.start })
     offers.push(Offer { price: piece.slope_at(piece.end), amount: piece.end })
@@ -145,7 +142,6 @@ pub fn Curve.of_supply(offers: [Offer], start_cost: Fraction) -> Curve fails Ref
     piece = Piece.of_slopes(before.amount, after.amount, cost, before.price, after.price)
     cost = piece.cost_at(piece.end)
     proof piece.bends_as_its_slopes_do()
-    proof one_more_span(pieces, piece, offers, index)
     pieces.push(piece)
   }
 

@@ -92,6 +92,7 @@ fn sort_by_price(edit changes: List<SupplyChange>) {
   // multiplies big numbers could run out of memory. So an insertion sort follows it, for the
   // proof's sake. It finds nothing to move, and costs one comparison for each change.
   for next in 1..changes.size {
+    // The changes before `next` are in order, and none has been lost.
     invariant is_permutation(changes, old changes) and are_in_order_before(changes, next)
 
     var at = next
@@ -115,7 +116,6 @@ fn supply_changes(source: Curve) -> List<SupplyChange> {
     invariant add_up_to_pieces(changes, source, index)
 
     spec before = changes
-    proof source.piece_is_convex(index)
     width = piece.end.sub(piece.start)
     start_price = piece.slope_at(piece.start)
     if piece.quadratic.is_zero() {
@@ -129,7 +129,6 @@ fn supply_changes(source: Curve) -> List<SupplyChange> {
       changes.push(SupplyChange { price: end_price, bend: growth.neg() })
     }
 
-    prove changes == before + changes[before.size..]
     proof one_more_piece(before, changes[before.size..], source, index)
   }
 

@@ -101,6 +101,8 @@ proof fn sum_bends_as_both_do(sum: Piece, left: Curve, right: Curve, i: Int, j: 
   slope_in_piece(right, j, end)
 
   sum.slopes_add_up(a, b, start)
+
+  // Neither curve's slope falls at the start, so their sum's doesn't.
   piece_is_no_flatter(left, i, start)
   piece_is_no_flatter(right, j, start)
   laws.sums_regroup(left.slope(start), a.slope(start), right.slope(start), b.slope(start))

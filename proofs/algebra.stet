@@ -16,8 +16,8 @@ pub proof fn as_integers(ones: [Rational], twos: [Rational], threes: [Rational])
   claim have_degree(twos, unit, 2) by { take_any_degree(terms, twos, 2) }
   claim have_degree(threes, unit, 3) by { take_any_degree(terms, threes, 3) }
   claim zero().scales_to(0, unit, 1) by { zero_scales(unit, 1) }
-  claim zero().scales_to(0, unit, 2) by { zero_scales(unit, 2) }
-  claim zero().scales_to(0, unit, 3) by { zero_scales(unit, 3) }
+  claim zero().scales_to(0, unit, 2)
+  claim zero().scales_to(0, unit, 3)
 }
 
 // This means the same as `==`, in a form that the laws can prove.
@@ -71,7 +71,6 @@ proof fn ratio_scales(x: Rational, top: Int, unit: Int, degree: Int) {
   bottom = scale(unit, degree)
   common = gcd(max(top, -top), bottom)
   gcd_divides(max(top, -top), bottom)
-  unfold ratio(top, bottom)
   prove bottom == x.bottom * common and top == x.top * common
   prove bottom / x.bottom == common
 }
@@ -80,7 +79,6 @@ proof fn zero_scales(unit: Int, degree: Int) {
   claim zero().scales_to(0, unit, degree)
 
   factor_cancels(0, 1, scale(unit, degree))
-  ratio_scales(zero(), 0, unit, degree)
 }
 
 proof fn take_any_degree(terms: [Rational], xs: [Rational], degree: Int) {
@@ -89,9 +87,7 @@ proof fn take_any_degree(terms: [Rational], xs: [Rational], degree: Int) {
 
   unit = common_bottom(terms)
   share_a_bottom(terms)
-  unfold scale(unit, degree)
   prove every x in xs { x.has_degree(unit, degree) } by {
-    prove x == ratio(x.top_over(unit), unit)
     factor_cancels(x.top_over(unit), unit, scale(unit, degree - 1))
     ratio_scales(x, x.top_over(unit) * scale(unit, degree - 1), unit, degree)
   }
@@ -139,7 +135,6 @@ proof fn degrees_add(a: Rational, b: Rational, unit: Int, j: Int, k: Int) {
   if a.has_degree(unit, j) and b.has_degree(unit, k) {
     (x, y) = (a.scaled(unit, j), b.scaled(unit, k))
     unfold scale(unit, j) 3
-    unfold scale(unit, j + k) 2
     prove scale(unit, j + k) == scale(unit, j) * scale(unit, k)
     ratio_times(x, scale(unit, j), y, scale(unit, k))
     ratio_scales(a.times(b), x * y, unit, j + k)

@@ -170,10 +170,7 @@ proof fn bent_piece_bends(
   laws.differences(start, start, start)
   if is_paying(last, price, takes_ties) {
     prove x == end and is_paying(first, price, takes_ties)
-    prove rise.plus(fall) == end.minus(start)
-  } else if is_paying(first, price, takes_ties) {
-    prove rise == x.minus(start)
-  } else {
+  } else if not is_paying(first, price, takes_ties) {
     prove x == start
   }
 }
@@ -214,7 +211,6 @@ proof fn last_source_adds(sources: [Curve], term: fn(Curve) -> Rational) {
   claim sum_of(sources.map(term)) == sum_of(sources[..last].map(term)).plus(term(sources[last]))
 
   laws.last_term_adds(sources.map(term))
-  laws.same_sum(sources.map(term)[..last], sources[..last].map(term))
 }
 
 proof fn one_more_source(before: [SupplyChange], own: [SupplyChange], sources: [Curve]) {
@@ -277,7 +273,5 @@ proof fn changes_may_move(moved: [SupplyChange], changes: [SupplyChange], source
   prove every price: Rational { add_up_at(moved, sources, price) } by {
     prove add_up_at(changes, sources, price)
     added_ignores_order(moved, changes, price, false)
-    added_ignores_order(moved, changes, price, true)
-    permutation_all(changes, moved, change => change.price.value().at_most(price))
   }
 }

@@ -81,12 +81,13 @@ proof fn drift_is_limited(curve: Curve, sources: [Curve], x: Rational, y: Ration
     p,
   )
   (x_least, y_least) = (least_cost(curve, sources, x), least_cost(curve, sources, y))
+
+  // From x, the sources' cost rises no slower than p, and the curve's no faster than q.
   prove p.times(y).minus(y_least).at_most(p.times(x).minus(x_least))
 
   curve.earns_most_at_slope(y)
   prove curve.profit(x, q).at_most(curve.profit(y, q))
   tangents_limit_drift(x, y, p, q, curve.cost(x), curve.cost(y), x_least, y_least)
-  unfold drift(curve, sources, x, y)
 }
 
 proof fn tangents_limit_drift(

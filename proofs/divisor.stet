@@ -30,7 +30,6 @@ proof fn sums_keep_divisors(a: Int, b: Int, p: Int, q: Int, r: Int, s: Int) {
   common = gcd(a, b)
   gcd_divides(a, b)
   (x, y) = (a / common, b / common)
-  prove c == (p * x + q * y) * common and d == (r * x + s * y) * common
   gcd_scales(p * x + q * y, r * x + s * y, common)
 }
 
@@ -42,6 +41,7 @@ proof fn batch_keeps_gcd(batch: Batch, a: Int, b: Int) {
   claim gcd(c, d) == gcd(a, b)
   claim c <= a and d <= b and c + d < a + b
 
+  // The batch can be undone, so each pair is made of multiples of the other.
   prove a == batch.s * c + batch.q * d and b == batch.r * c + batch.p * d
   sums_keep_divisors(a, b, batch.p, -batch.q, -batch.r, batch.s)
   sums_keep_divisors(c, d, batch.s, batch.q, batch.r, batch.p)
@@ -55,15 +55,11 @@ proof fn leading_bits_decide(batch: Batch, a: Int, b: Int, unit: Int) {
   (x, y) = (a / unit, b / unit)
   prove batch.first(a, b) == batch.first(x, y) * unit + batch.first(a % unit, b % unit)
   prove batch.second(a, b) == batch.second(x, y) * unit + batch.second(a % unit, b % unit)
-  prove batch.first(a % unit, b % unit) >= -batch.q * unit
-  prove batch.second(a % unit, b % unit) >= -batch.r * unit
 }
 
 proof fn gcd_is_symmetric(a: Int, b: Int) {
   require a >= 0, b >= 0
   claim gcd(a, b) == gcd(b, a)
-
-  unfold gcd(min(a, b), max(a, b))
 }
 
 // The limbs so far and the carry are together worth `total`.
@@ -77,7 +73,6 @@ proof fn limb_is_added(done: [u64], carry: Int, total: Int, added: Int, limb: u6
   claim is_worth(done + [limb], next, total + place_value(2 * done.size) * added)
 
   big.value_after_push(done, limb)
-  big.limb_and_carry_value(done.size, limb, next, added + carry)
 }
 
 proof fn no_carry_is_left(limbs: [u64], carry: Int, total: Int) {
@@ -85,5 +80,4 @@ proof fn no_carry_is_left(limbs: [u64], carry: Int, total: Int) {
   claim limbs_value(limbs) == total
 
   big.value_upper_bound(limbs)
-  prove carry == 0
 }

@@ -33,10 +33,8 @@ proof fn overlapping_pieces_share_formula(a: Curve, b: Curve, i: Int, j: Int) {
   laws.halfway_is_between(x, z)
   prove every at in [x, y, z] { a.pieces[i].cost(at) == b.pieces[j].cost(at) } by {
     cost_in_piece(a, i, at)
-    cost_in_piece(b, j, at)
   }
 
-  prove [x, y, z][0] == x and [x, y, z][1] == y and [x, y, z][2] == z
   a.pieces[i].three_costs_settle(b.pieces[j], x, y, z)
 }
 
@@ -51,7 +49,6 @@ proof fn piece_ends_no_sooner(a: Curve, b: Curve, index: Int) {
   overlapping_pieces_share_formula(a, b, index, index)
   cost_in_piece(b, index, b.pieces[index].end.value())
   if a.pieces[index].end.value().below(b.pieces[index].end.value()) {
-    prove continues(a.pieces[index], a.pieces[index + 1])
     overlapping_pieces_share_formula(a, b, index + 1, index)
   }
 }

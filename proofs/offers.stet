@@ -32,14 +32,6 @@ spec fn leads_up_to(
     and last.slope(latest.amount.value()).at_most(latest.price.value())
 }
 
-proof fn one_more_span(pieces: [Piece], piece: Piece, offers: [Offer], index: Int) {
-  require 0 < index < offers.size, spans(piece, offers[index - 1], offers[index])
-  require every done in 1..index { is_spanned(pieces, offers[done - 1], offers[done]) }
-  claim every done in 1..index + 1 { is_spanned(pieces + [piece], offers[done - 1], offers[done]) }
-
-  prove (pieces + [piece])[pieces.size] == piece
-}
-
 proof fn slope_is_on_line(piece: Piece, before: Offer, after: Offer, x: Rational) {
   require spans(piece, before, after), before.passes(after, x)
   claim piece.slope(x) == before.price_toward(after, x)
@@ -48,10 +40,8 @@ proof fn slope_is_on_line(piece: Piece, before: Offer, after: Offer, x: Rational
   piece.slope_rises_by(start, end)
   piece.slope_rises_by(start, x)
   laws.sign_of_gap(start, end)
-  laws.products_commute(a.plus(a), end.minus(start))
   laws.quotient_is_unique(piece.slope(end).minus(piece.slope(start)), end.minus(start), a.plus(a))
   laws.differences(piece.slope(x), piece.slope(start), zero())
-  unfold before.price_toward(after, x)
 }
 
 proof fn runs_along_span(curve: Curve, piece: Piece, before: Offer, after: Offer) {
@@ -120,11 +110,9 @@ proof fn corner_is_offer(curve: Curve, offers: [Offer], at: Int) {
   if at == 2 * index + 1 {
     piece.is_convex_between(zero(), start, end)
     cost_in_piece(curve, index, start)
-    cost_in_piece(curve, index, end)
     prove every x: Rational {
       if piece.covers(x) { curve.agrees_with(piece, x) }
     } by {
-      cost_in_piece(curve, index, x)
       if curve.takes_slope_from(piece, x) { slope_in_piece(curve, index, x) }
     }
 
@@ -143,7 +131,6 @@ proof fn corners_are_offers(curve: Curve, offers: [Offer]) {
 
   last = curve.pieces.size - 1
   prove spans(curve.pieces[0], offers[0], offers[1])
-  prove spans(curve.pieces[last], offers[offers.size - 2], offers[offers.size - 1])
   slope_in_piece(curve, 0, curve.low())
   slope_in_piece(curve, last, curve.high())
   prove every at in 0..offers.size { curve.would_make(offers[at]) } by {
@@ -215,6 +202,5 @@ internal proof fn Offer.price_is_in_proportion(self, next: Offer, x: Rational) {
 
   climb = last.minus(first).divided_by(end.minus(start))
   laws.sign_of_gap(start, end)
-  unfold @price_toward(next, x)
   laws.line_is_in_proportion(climb, start, x, end, first, last)
 }

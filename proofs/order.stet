@@ -22,7 +22,6 @@ proof fn best_shares_meet(pool: Pool, total: Rational) {
   claim meets(pool.sources, best_shares(pool, total), total)
   claim cost_of(pool.sources, best_shares(pool, total)) == pool.curve.cost(total)
 
-  unfold best_shares(pool, total)
   fair_shares_are_best(pool.sources, total, pool.curve.slope(total))
 }
 
@@ -97,24 +96,13 @@ proof fn shares_join(left: [Curve], right: [Curve], first: [Rational], second: [
     == (meets(left, first, sum_of(first)) and meets(right, second, sum_of(second)))
   claim cost_of(left + right, first + second) == cost_of(left, first).plus(cost_of(right, second))
 
-  laws.sums_join(first, second)
   laws.sums_join(costs(left, first), costs(right, second))
   laws.same_sum(costs(left + right, first + second), costs(left, first) + costs(right, second))
-  prove every index in 0..left.size {
-    (left + right)[index] == left[index] and (first + second)[index] == first[index]
-  }
-
-  prove every index in 0..right.size {
-    (left + right)[left.size + index] == right[index]
-      and (first + second)[left.size + index] == second[index]
-  }
 }
 
 proof fn one_share(source: Curve, share: Rational) {
   claim sum_of([share]) == share and cost_of([source], [share]) == source.cost(share)
   claim meets([source], [share], share) == source.allows(share)
-
-  prove [source][0] == source and [share][0] == share
 
   laws.zero_sums(share)
   laws.zero_sums(source.cost(share))

@@ -208,7 +208,7 @@ internal proof fn Piece.three_costs_settle(
   }
 
   laws.width_cancels(y, z, a, d)
-  prove b.equals(e) by { laws.as_integers([x, y, a], [b, e], []) }
+  prove b.equals(e)
   prove c.equals(f) by { laws.as_integers([x, a], [b], [c, f]) }
 }
 
@@ -246,9 +246,6 @@ internal proof fn Piece.supplies_within(self, price: Rational, takes_ties: Bool)
 proof fn twice_the_width(start: Rational, end: Rational) {
   require start.below(end)
   claim zero().below(end.minus(start).times(ratio(2, 1)))
-
-  laws.doubling(end.minus(start))
-  laws.as_integers([start, end], [], [])
 }
 
 proof fn slopes_are_met(piece: Piece, cost: Rational, first: Rational, last: Rational) {
@@ -310,7 +307,6 @@ internal proof fn Piece.straight_cost(self, slope: Rational, x: Rational) {
   claim @cost(x).equals(@cost(start).plus(x.minus(start).times(slope)))
 
   @bends_as_its_slopes_do()
-  prove @quadratic.value() == zero()
   laws.as_integers([start, x], [@linear.value()], [@constant.value()])
 }
 

@@ -22,7 +22,6 @@ proof fn ranges_add_up(ranges: [Range], sources: [Curve], price: Rational) {
   claim sum_of(lows_of(ranges)) == supplied(sources, price, false)
   claim sum_of(highs_of(ranges)) == supplied(sources, price, true)
 
-  laws.same_sum(lows_of(ranges), sources.map(source => source.supplied(price, false)))
   laws.same_sum(highs_of(ranges), sources.map(source => source.supplied(price, true)))
 }
 

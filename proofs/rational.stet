@@ -34,15 +34,7 @@ pub proof fn quotients_are_reduced(top: Int, bottom: Int, common: Int, a: Int, b
   claim b > 0 and is_reduced(a, b)
 
   size = max(common, -common)
-  prove max(top, -top) == max(a, -a) * size and max(bottom, -bottom) == b * size
   gcd_scales(max(a, -a), b, size)
-}
-
-pub proof fn ratio_of_reduced(top: Int, bottom: Int) {
-  require bottom > 0, is_reduced(top, bottom)
-  claim ratio(top, bottom).top == top and ratio(top, bottom).bottom == bottom
-
-  has_one_form(ratio(top, bottom), Rational { top, bottom })
 }
 
 proof fn has_one_form(a: Rational, b: Rational) {
@@ -52,7 +44,6 @@ proof fn has_one_form(a: Rational, b: Rational) {
   gcd_scales(max(a.top, -a.top), a.bottom, b.bottom)
   gcd_scales(max(b.top, -b.top), b.bottom, a.bottom)
   prove max(a.top, -a.top) * b.bottom == max(b.top, -b.top) * a.bottom
-  prove a.bottom == b.bottom
 }
 
 // Arithmetic on ratios that needn't be in their lowest terms.
@@ -301,8 +292,6 @@ pub proof fn quotient_is_unique(a: Rational, divisor: Rational, quotient: Ration
   claim quotient.equals(a.divided_by(divisor))
 
   other = a.divided_by(divisor)
-  unfold quotient.times(divisor)
-  unfold other.times(divisor)
   ratio_is(divisor, divisor.top, divisor.bottom)
   ratio_equality(divisor.top, divisor.bottom, 0, 1)
   ratio_equality(
@@ -311,10 +300,7 @@ pub proof fn quotient_is_unique(a: Rational, divisor: Rational, quotient: Ration
     other.top * divisor.top,
     other.bottom * divisor.bottom,
   )
-  has_one_form(quotient, other)
 }
-
-pub proof fn products_commute(a: Rational, b: Rational) { claim a.times(b) == b.times(a) }
 
 // x is as far along from `start` to `end` as p is from `first` to `last`.
 pub spec fn is_in_proportion(
@@ -355,11 +341,7 @@ pub proof fn factors_swap(a: Rational, b: Rational, c: Rational) {
   as_integers([a, b, c], [], [])
 }
 
-pub proof fn zero_sums(a: Rational) {
-  claim zero().plus(a).equals(a) and a.plus(zero()).equals(a)
-
-  as_integers([a], [], [])
-}
+pub proof fn zero_sums(a: Rational) { claim zero().plus(a).equals(a) and a.plus(zero()).equals(a) }
 
 pub proof fn bends_cancel(rate: Rational, first: Rational, last: Rational, x: Rational) {
   claim rate.times(x.minus(first))
@@ -371,8 +353,6 @@ pub proof fn bends_cancel(rate: Rational, first: Rational, last: Rational, x: Ra
 
 pub proof fn sign_of_gap(a: Rational, b: Rational) {
   claim a.at_most(b) == zero().at_most(b.minus(a)) and b.at_most(a) == b.minus(a).at_most(zero())
-
-  as_integers([a, b], [], [])
 }
 
 pub proof fn dearer_buys_more(
@@ -390,8 +370,6 @@ pub proof fn dearer_buys_more(
   prove dear.minus(cheap).times(x).at_most(dear.minus(cheap).times(y)) by {
     as_integers([x, y, cheap, dear], [x_cost, y_cost], [])
   }
-
-  width_cancels(cheap, dear, x, y)
 }
 
 pub proof fn line_is_in_proportion(
@@ -448,11 +426,7 @@ proof fn doubling_grows(a: Rational, times: Int) {
   decreases times
   claim ratio(times + 1, a.bottom).at_most(doubled(a, times))
 
-  if times == 0 {
-    ratio_is(a, a.top, a.bottom)
-    ratio_order(a.top, a.bottom, 0, 1)
-    same_bottom(1, a.top, a.bottom)
-  } else {
+  if times > 0 {
     doubling_grows(a, times - 1)
     (least, last) = (ratio(times, a.bottom), doubled(a, times - 1))
     sums_regroup(least, last, least, last)
@@ -469,6 +443,5 @@ pub proof fn doubling_passes_any(a: Rational, limit: Rational) {
 
   times = doublings_to_pass(a, limit)
   doubling_grows(a, times)
-  ratio_is(limit, limit.top, limit.bottom)
   ratio_order(times + 1, a.bottom, limit.top, limit.bottom)
 }

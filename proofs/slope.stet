@@ -10,9 +10,6 @@ proof fn slope_in_piece(curve: Curve, index: Int, x: Rational) {
   piece_at_covers(curve.pieces, x)
   first = piece_at(curve.pieces, x)
   if first < index { pieces_are_in_order(curve.pieces, first, index) }
-  if first < index {
-    cost_in_piece(curve, first, curve.pieces[first].start.value())
-  }
 
   prove first == index
 }
@@ -67,7 +64,6 @@ proof fn other_prices_move_it(curve: Curve, index: Int, x: Rational, price: Rati
   y = piece.supplied(price, true)
   piece.supplies_within(price, true)
   cost_in_piece(curve, index, x)
-  cost_in_piece(curve, index, y)
   prove piece.profit(y, price).at_most(piece.profit(x, price))
   piece.is_convex_between(price, piece.start.value(), x)
   piece.is_convex_between(price, x, piece.end.value())

@@ -255,7 +255,6 @@ internal proof fn Curve.supplies_the_best(self, price: Rational) {
   }
 
   supplied_is_supply_end(self, price, false)
-  supplied_is_supply_end(self, price, true)
   best_amounts_lie_between(self, price, least, most)
 }
 
@@ -266,6 +265,5 @@ internal proof fn Curve.supply_never_falls(self, cheap: Rational, dear: Rational
   (x, y) = (@supplied(cheap, true), @supplied(dear, false))
   supplied_is_supply_end(self, cheap, true)
   supplied_is_supply_end(self, dear, false)
-  prove @profit(y, cheap).at_most(@profit(x, cheap)) and @profit(x, dear).at_most(@profit(y, dear))
   laws.dearer_buys_more(x, y, @cost(x), @cost(y), cheap, dear)
 }

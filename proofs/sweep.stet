@@ -54,8 +54,6 @@ proof fn first_run(changes: [SupplyChange]) {
   claim ties_in(changes)[0] == changes[..size] and ties_in(changes)[1..] == ties_in(changes[size..])
   claim every index in 0..size { changes[index].price == changes[0].price }
   claim size == changes.size or changes[size].price != changes[0].price
-
-  unfold changes.chunks_by(change => change.price)
 }
 
 proof fn next_run(changes: [SupplyChange], done: Int, price: Rational, runs: [List<SupplyChange>]) {
@@ -68,8 +66,6 @@ proof fn next_run(changes: [SupplyChange], done: Int, price: Rational, runs: [Li
   claim runs[0] == changes[done..end] and runs[1..] == ties_in(changes[end..])
 
   first_run(changes[done..])
-  prove changes[done..][runs[0].size..] == changes[end..]
-  prove changes[done..][end - done - 1].price == changes[done].price
   if end < changes.size { changes[end].price.equals_by_value(changes[done].price) }
 }
 
@@ -142,9 +138,6 @@ proof fn change_grows_steadily(
     laws.gaps_add(at, from, to)
     laws.products_distribute(bend, from.minus(at), to.minus(from))
     laws.sums_swap(change.jump.value(), bend.times(from.minus(at)), bend.times(to.minus(from)))
-  } else {
-    laws.zero_laws(to.minus(from))
-    laws.zero_laws(zero())
   }
 }
 
