@@ -198,10 +198,14 @@ pub fn Fraction.is_negative(self) -> Bool {
 }
 
 pub fn Fraction.min(self, other: Fraction) -> Fraction {
+  claim result.value() == @value().min(other.value())
+
   if @is_at_most(other) { self } else { other }
 }
 
 pub fn Fraction.max(self, other: Fraction) -> Fraction {
+  claim result.value() == @value().max(other.value())
+
   if @is_at_most(other) { other } else { self }
 }
 
