@@ -14,11 +14,15 @@
 5. A curve whose slope ever falls is refused at that point. One that's accepted costs just what I described.
 6. The amounts that a curve supplies at a price are those that earn the most at that price.
 7. The sum of two curves costs what the two cost together, at every amount that both allow.
+8. Equal numbers are `==`, and so are curves with the same costs, however they were written.
+9. No description of a curve, list of sources or total makes the package panic.
 
 ## Other rules
 - Amounts, costs and prices may be negative, as for a battery that charges.
 - A piece that bends down is refused at its start, where its slope begins to fall.
 - A piece may have no width only if it's the whole curve. Points need rising amounts, but offers may repeat an amount or a price.
+- If an offer's amount and price both fall, it's refused as out of order.
+- At a curve's lowest amount, the slope is the one after it. So that's a split's price at the lowest total.
 - A curve of just one amount has a slope of 0, so that's the price of a split in which no source has a choice.
 - A pool of no sources meets only a total of 0, at no cost.
 - A float is taken as the decimal that it prints as, so 0.1 is exactly 1/10.

@@ -49,18 +49,34 @@ A description that isn't a convex curve fails with a `Refusal`, which gives the 
 **Speed.** Pooling takes one sort and one pass, and a split one pass over the sources. But exact numbers get longer as more different quadratic terms overlap. With five-digit terms that all differ, 100 sources pooled in 0.02 s, and 1,000 in 2.5 s, where a split took 0.7 s. With only straight pieces, 100,000 pooled in 0.2 s.
 
 ## What's proved
-These hold for every call that returns.
-- A split's shares add up exactly to the total, and each is within its source's range. Its `cost` is what those shares cost, and no other way of meeting the total costs less. Each share earns its source the most at the split's `price`.
-- No curve's slope ever falls. `Curve(pieces)` accepts a lone piece of one amount, and otherwise exactly the descriptions whose pieces run forward, join up and have no fall in slope. A refusal names a real fault of the first bad piece, at its amount. The other ways of making a curve from pieces go through the same check on every call.
-- A curve made by `Curve(pieces)` has those pieces' range, and `cost_at` gives their costs.
-- `supply_at` returns exactly the amounts that earn the most at the price.
-- A sum of two curves allows exactly the amounts that both do, and costs what the two cost together.
-- Adding, subtracting, multiplying, dividing and comparing fractions is exact.
+**Pools**
+- A pool keeps the sources that it's given. Its curve allows exactly the totals that they can meet, and gives the cheapest cost of each.
+- The pooled curve is the same in any order of the sources, and the same if some of them are replaced by their own pooled curve.
+- A total gets a split if the sources can meet it. Otherwise it's refused, with the range that they can meet.
+- A split's shares add up exactly to the total, and each is within its source's range. Its `cost` is what those shares cost and what the pooled curve says, and no other way of meeting the total costs less.
+- A split's `price` is the pooled curve's slope at the total, and each share earns its source the most at that price. Tied sources each take the same part of their tied stretch, and a source gets the same share wherever it's listed.
 
-A split takes its price from the pooled curve, and building that curve is only tested. So each split checks that the sources can supply the total at that price, and would panic sooner than return a wrong answer. A fraction likewise checks that it's reduced without a remainder.
+**Curves**
+- No curve's slope ever falls. Two curves are `==` exactly if they allow the same amounts at the same costs.
+- `Curve(pieces)` accepts a lone piece of one amount, and otherwise exactly the descriptions whose pieces run forward, join up and have no fall in slope. The curve has those pieces' range, and `cost_at` gives their costs.
+- `Curve.through` accepts one or more points exactly if their amounts rise and the slope between them never falls. The curve runs from the first point to the last, through each one, and straight between them.
+- `Curve.of_supply` accepts one or more offers exactly if neither their amounts nor their prices fall. The curve runs from the first amount to the last, and its cost starts at `start_cost` and grows by the area under the line through the offers.
+- A refusal from any of those three is `:empty` for an empty list. Otherwise it names a real fault of the first bad piece, point or offer, and the amount where it is.
+- `slope_at` gives the lowest price at which the amount earns the most, which at a corner is the slope before it. At the curve's lowest amount it gives the highest such price, and for a curve of one amount, 0.
+- `supply_at` returns exactly the amounts that earn the most at the price.
+- `supply` lists rising offers from the curve's lowest amount to its highest, each of which earns the most at its price. The curve's slope runs straight between them, and `Curve.of_supply` turns them back into the same curve, given its first cost.
+- A sum of two curves allows exactly the amounts that both do, and costs what the two cost together.
+
+**Fractions**
+- Adding, subtracting, multiplying, dividing and comparing fractions is exact.
+- Every fraction is in its lowest terms, so two are `==` exactly if they're the same number.
+
+**No panics.** Making a curve or a pool, `cost_at`, `slope_at`, `supply_at`, `supply`, `add` and `split` always end, and never panic. The `panic` calls in them are proved to be unreachable.
+
+**Where the proofs stop.** They assume that memory doesn't run out, nor the stack in `big`'s recursive multiplication and division, and they say nothing about speed. They rely on the claims of `big` and std, which are proved separately. They start from fractions, so they don't cover getting a number in from text or a float, or out again. Dividing a fraction by 0, or giving it 0 as a denominator, is checked at run time, and panics.
 
 ## What's only tested
-- The pooled curve is the same in any order or grouping, covers just the totals that the sources can meet, and gives the cheapest cost of each. Generated pools are compared exactly with a search over pairs of pieces, and with the costs of their splits.
-- Every total in the pooled curve's range gets a split, and ties are shared without regard to order.
-- `Curve.through`, `Curve.of_supply`, `supply` and the slope that `slope_at` gives.
-- Fractions are in their lowest terms, and equal curves are `==`. Reading, printing and converting fractions.
+- Reading, printing and rounding fractions, literals such as `"2.5"`, and converting to and from floats.
+- The words of a refusal, and the demo.
+
+The tests also check the proved rules in other ways, in case a claim is itself wrong. Generated curves are compared with the area under their slope, and generated pools with a search over pairs of pieces.
