@@ -85,10 +85,8 @@ pub proof fn splitting_ignores_order(a: Pool, b: Pool, total: Fraction, i: Int, 
   claim a.split(total).shares[i] == b.split(total).shares[j] by {
     same_sources_same_curve(a, b)
     price = a.curve.slope(total.value())
-    supply_ignores_order(a.sources, b.sources, price)
+    same_source_same_share(a.sources, b.sources, total.value(), price, i, j)
     (first, second) = (a.split(total).shares, b.split(total).shares)
-    prove fair_shares(a.sources, total.value(), price)[i]
-      == fair_shares(b.sources, total.value(), price)[j]
     prove values(first)[i] == values(second)[j]
     first[i].equals_by_value(second[j])
   }

@@ -92,6 +92,12 @@ proof fn added_by_few(changes: [SupplyChange], price: Rational, takes_ties: Bool
 
   claim added(changes, price, takes_ties)
     == if changes.size == 1 { first } else { first.plus(changes[1].adds(price, takes_ties)) }
+
+  // Without these steps, the search takes a long time.
+  terms = changes.map(change => change.adds(price, takes_ties))
+  prove sum_of_first(0, terms) == zero() and terms[0] == changes[0].adds(price, takes_ties)
+  prove sum_of_first(1, terms) == first
+  prove if changes.size == 2 { sum_of_first(2, terms) == first.plus(terms[1]) }
 }
 
 proof fn straight_piece_jumps(

@@ -42,6 +42,23 @@ proof fn supply_ignores_order(a: [Curve], b: [Curve], price: Rational) {
   terms_ignore_order(a, b, source => source.supplied(price, true))
 }
 
+proof fn same_source_same_share(
+  a: [Curve],
+  b: [Curve],
+  total: Rational,
+  price: Rational,
+  i: Int,
+  j: Int,
+) {
+  require is_permutation(a, b), 0 <= i < a.size, 0 <= j < b.size, a[i] == b[j]
+  claim fair_shares(a, total, price)[i] == fair_shares(b, total, price)[j]
+
+  supply_ignores_order(a, b, price)
+  part = part_reaching(supplied(a, price, false), supplied(a, price, true), total)
+  prove fair_shares(a, total, price)[i] == share_of(a[i], price, part)
+  prove fair_shares(b, total, price)[j] == share_of(b[j], price, part)
+}
+
 proof fn fair_cost_goes_by_source(
   sources: [Curve],
   total: Rational,
