@@ -33,6 +33,22 @@ fn tariffs(count: Size) -> List<Curve> {
   curves
 }
 
+// A fraction just under 1. Each squaring doubles its digits.
+fn long_fraction(squarings: Size) -> Fraction {
+  var fraction = Fraction(13, 11)
+  for _ in 0..squarings { fraction = fraction.mul(fraction) }
+  fraction.div(fraction.add("1"))
+}
+
+// Two pieces that meet at 1, and whose formulas are as long as `term` is.
+fn curve_with(term: Fraction) -> Curve {
+  (linear, quadratic) = (term, term.mul(term))
+  Curve([
+    Piece { start: "0", end: "1", linear, quadratic },
+    Piece { start: "1", end: "2", constant: "-1", linear: linear.add("1"), quadratic },
+  ])
+}
+
 fn added_up(curves: [Curve]) -> Curve {
   var sum = curves[0]
   for curve in curves[1..] { sum = sum.add(curve) else panic("the curves overlap") }
