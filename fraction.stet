@@ -8,7 +8,9 @@ import decimal
 import system
 import type_parts { Nothing }
 import ./divisor { greatest_common_divisor }
-import ./rational as laws { Rational, is_reduced, ratio, signed_ratio, sum_of, sum_of_first, zero }
+import ./rational as laws {
+  Rational, common_factor, is_reduced, ratio, signed_ratio, sum_of, sum_of_first, zero,
+}
 
 // Without a limit, text as short as "1e99999999999" would fill the memory. Every float is within
 // it.
@@ -52,6 +54,7 @@ pub fn Fraction.new(numerator: Int, denominator: Int = 1) -> Fraction {
 pub fn Fraction.of_integers(numerator: Integer, denominator: Integer) -> Fraction {
   require not denominator.is_zero()
   claim result.value() == signed_ratio(numerator.value(), denominator.value())
+  claim result.is_reduced_from(numerator.value(), denominator.value())
 
   common = Integer.from_sign_and_magnitude(
     denominator.negative,
@@ -79,34 +82,21 @@ fn divide_exactly(number: Integer, factor: Integer) -> Integer {
   (number.div_rem_truncated(factor) else panic("a common factor isn't 0")).quotient
 }
 
+// Finding a common factor of two long numbers is by far the slowest step in a pool. So `add` and
+// `mul` only look for one where it could be, as in Knuth's Seminumerical Algorithms, 4.5.1. If
+// either fraction is short, that takes time in proportion to the other's length.
 pub fn Fraction.add(self, other: Fraction) -> Fraction {
-  claim result.value() == @value().plus(other.value())
-
-  if @denominator.to_int() is none and other.denominator.to_int() is none {
-    return @add_long(other)
-  }
-
-  proof parts_multiply_out(self, other)
-  Fraction.of_integers(
-    @numerator.mul(other.denominator).add(other.numerator.mul(@denominator)),
-    @denominator.mul(other.denominator),
-  )
-}
-
-// The long denominators in a pool share most of their factors. Leaving those out of the products
-// makes the sum much quicker to reduce.
-fn Fraction.add_long(self, other: Fraction) -> Fraction {
   claim result.value() == @value().plus(other.value())
 
   common = greatest_common_divisor(@denominator.magnitude, other.denominator.magnitude).to_integer()
   proof laws.common_factor_divides(@denominator.value(), other.denominator.value(), common.value())
   mine = divide_exactly(@denominator, common)
   theirs = divide_exactly(other.denominator, common)
-  proof common_factor_stays_out(self, other, common.value(), mine.value(), theirs.value())
-  Fraction.of_integers(
-    @numerator.mul(theirs).add(other.numerator.mul(mine)),
-    @denominator.mul(theirs),
-  )
+
+  // The sum is this over mine * theirs, which have no factor in common with its numerator.
+  scaled = Fraction.of_integers(@numerator.mul(theirs).add(other.numerator.mul(mine)), common)
+  proof sum_is_reduced(self, other, common.value(), mine.value(), theirs.value(), scaled)
+  Fraction { numerator: scaled.numerator, denominator: scaled.denominator.mul(mine).mul(theirs) }
 }
 
 pub fn Fraction.neg(self) -> Fraction {
@@ -119,18 +109,21 @@ pub fn Fraction.neg(self) -> Fraction {
 pub fn Fraction.sub(self, other: Fraction) -> Fraction {
   claim result.value() == @value().minus(other.value())
 
-  proof parts_multiply_out(self, other)
-  Fraction.of_integers(
-    @numerator.mul(other.denominator).sub(other.numerator.mul(@denominator)),
-    @denominator.mul(other.denominator),
-  )
+  proof laws.minus_adds_the_opposite(@value(), other.value())
+  @add(other.neg())
 }
 
 pub fn Fraction.mul(self, other: Fraction) -> Fraction {
   claim result.value() == @value().times(other.value())
 
-  proof parts_multiply_out(self, other)
-  Fraction.of_integers(@numerator.mul(other.numerator), @denominator.mul(other.denominator))
+  // A numerator can only have a factor in common with the other fraction's denominator.
+  left = Fraction.of_integers(@numerator, other.denominator)
+  right = Fraction.of_integers(other.numerator, @denominator)
+  proof product_is_reduced(self, other, left, right)
+  Fraction {
+    numerator: left.numerator.mul(right.numerator),
+    denominator: left.denominator.mul(right.denominator),
+  }
 }
 
 pub fn Fraction.div(self, divisor: Fraction) -> Fraction {
@@ -138,16 +131,10 @@ pub fn Fraction.div(self, divisor: Fraction) -> Fraction {
   claim result.value().times(divisor.value()) == @value()
   claim result.value() == @value().divided_by(divisor.value())
 
-  proof laws.ratio_quotient(
-    @numerator.value(),
-    @denominator.value(),
-    divisor.numerator.value(),
-    divisor.denominator.value(),
-  )
-  quotient =
-    Fraction.of_integers(@numerator.mul(divisor.denominator), @denominator.mul(divisor.numerator))
-  proof laws.quotient_is_unique(@value(), divisor.value(), quotient.value())
-  quotient
+  top = Integer.from_sign_and_magnitude(divisor.numerator.negative, divisor.denominator.magnitude)
+  bottom = divisor.numerator.abs()
+  proof inverse_divides(self, divisor, top.value(), bottom.value())
+  @mul(Fraction { numerator: top, denominator: bottom })
 }
 
 pub fn Fraction.sum(terms: [Fraction]) -> Fraction {

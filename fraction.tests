@@ -1,4 +1,5 @@
 type Denominator = i16 where it != 0
+type Part = Int where -12 <= it <= 12
 type Thousandths = Int where 0 <= it <= 999
 
 test "arithmetic is exact" {
@@ -8,6 +9,27 @@ test "arithmetic is exact" {
   expect Fraction(2, 3).div(Fraction(-4, 9)) == Fraction(-3, 2)
   expect Fraction.sum([Fraction(1, 2), Fraction(1, 3), Fraction(1, 6)]) == Fraction(1)
   expect Fraction.sum([]) == Fraction(0)
+}
+
+// The parts are small, so they often share factors. The scale makes them long.
+test "arithmetic gives the lowest terms of the plain formulas" (
+  w: Part,
+  x: Part,
+  y: Part,
+  z: Part,
+) {
+  if x == 0 or z == 0 { return }
+
+  scale = Integer.from_int(6).pow(each(0, 60))
+  (a, b) = (Integer.from_int(w), scale.mul_int(x))
+  (c, d) = (scale.mul_int(y).add(each(Integer.from_int(0), a)), scale.mul_int(z))
+  (left, right) = (Fraction.of_integers(a, b), Fraction.of_integers(c, d))
+  expect left.add(right) == Fraction.of_integers(a.mul(d).add(c.mul(b)), b.mul(d))
+  expect left.sub(right) == Fraction.of_integers(a.mul(d).sub(c.mul(b)), b.mul(d))
+  expect left.mul(right) == Fraction.of_integers(a.mul(c), b.mul(d))
+  if not c.is_zero() {
+    expect left.div(right) == Fraction.of_integers(a.mul(d), b.mul(c))
+  }
 }
 
 test "numbers may outgrow an Int" {

@@ -4,9 +4,9 @@
 // arithmetic is opaque, so that other proofs go by the laws in proofs/rational.stet, and never have
 // to multiply out denominators.
 
-part proofs/rational, proofs/algebra, proofs/sums
+part proofs/rational, proofs/coprime, proofs/algebra, proofs/sums
 
-import ./divisor { gcd, gcd_divides, gcd_scales }
+import ./divisor { gcd, gcd_divides, gcd_is_symmetric, gcd_scales }
 
 pub spec data Rational { top: Int, bottom: Int } where bottom > 0 and is_reduced(top, bottom)
 

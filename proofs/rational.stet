@@ -231,6 +231,12 @@ pub proof fn differences(a: Rational, b: Rational, c: Rational) {
   factor_cancels(0, 1, bottom)
 }
 
+pub proof fn minus_adds_the_opposite(a: Rational, b: Rational) {
+  claim a.minus(b).equals(a.plus(zero().minus(b)))
+
+  as_integers([a, b], [], [])
+}
+
 pub proof fn products_distribute(a: Rational, b: Rational, c: Rational) {
   claim a.times(b.plus(c)) == a.times(b).plus(a.times(c))
   claim b.plus(c).times(a) == b.times(a).plus(c.times(a))
