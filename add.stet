@@ -20,7 +20,7 @@ pub fn Curve.add(self, other: Curve) -> Curve? {
   }
 
   pieces = add_pieces(self, other)
-  sum = Curve(pieces) catch refusal { panic("a sum of convex curves is convex, but {refusal}") }
+  sum = Curve.of_sound(pieces)
   proof sums_of_pieces_add_up(sum, pieces, self, other)
   sum
 }

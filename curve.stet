@@ -89,6 +89,15 @@ pub fn Curve.new(pieces: [Piece]) -> Curve fails Refusal {
     if find_fault(pieces, index) is some(refusal) { fail refusal }
   }
 
+  Curve.of_sound(pieces)
+}
+
+// For pieces that are proved to make a curve. Checking them again would take longer than working
+// them out, if their numbers are long.
+fn Curve.of_sound(pieces: [Piece]) -> Curve {
+  proved require pieces.size > 0 and is_sound_before(pieces, pieces.size)
+  claim result.follows(pieces)
+
   curve = Curve { pieces: merge_neighbors(pieces) }
   proof merging_keeps_costs(pieces, curve)
   curve
@@ -152,7 +161,7 @@ pub fn Curve.through(points: [Point]) -> Curve fails Refusal {
   }
 
   proof chords_are_sound(pieces, points)
-  curve = Curve(pieces)
+  curve = Curve.of_sound(pieces)
   proof chords_join_points(curve, pieces, points)
   curve
 }

@@ -48,14 +48,18 @@ internal fn Piece.cost_at(self, amount: Fraction) -> Fraction {
 internal fn Piece.slope_at(self, amount: Fraction) -> Fraction {
   claim result.value() == @slope(amount.value())
 
-  @linear.add(@quadratic.mul(amount.add(amount)))
+  // Doubling a long fraction is much quicker than adding it to itself.
+  proof laws.doubling(amount.value())
+  @linear.add(@quadratic.mul(amount.mul(Fraction(2))))
 }
 
 internal fn Piece.amount_at_slope(self, slope: Fraction) -> Fraction {
   require not @quadratic.is_zero()
   claim @slope(result.value()) == slope.value()
 
-  amount = slope.sub(@linear).div(@quadratic.add(@quadratic))
+  proof laws.doubling(@quadratic.value())
+  proof laws.double_is_zero(@quadratic.value())
+  amount = slope.sub(@linear).div(@quadratic.mul(Fraction(2)))
   proof slope_is_reached(self, amount.value(), slope.value())
   amount
 }

@@ -140,12 +140,22 @@ pub fn Curve.of_supply(offers: [Offer], start_cost: Fraction) -> Curve fails Ref
     if after.amount == before.amount { continue }
 
     piece = Piece.of_slopes(before.amount, after.amount, cost, before.price, after.price)
-    cost = piece.cost_at(piece.end)
+
+    // The area under the slope takes less arithmetic on long numbers than the piece's formula.
+    width = after.amount.sub(before.amount)
+    mean_price = before.price.add(after.price).div(Fraction(2))
+    proof piece.end_cost_is_area(mean_price.value())
+    cost = cost.add(width.mul(mean_price))
     proof piece.bends_as_its_slopes_do()
     pieces.push(piece)
   }
 
-  curve = if pieces.is_empty() { Curve.fixed(first.amount, start_cost) } else { Curve(pieces) }
+  curve = if pieces.is_empty() {
+    Curve.fixed(first.amount, start_cost)
+  } else {
+    Curve.of_sound(pieces)
+  }
+
   proof spans_give_offers(curve, pieces, offers)
   curve
 }

@@ -279,6 +279,19 @@ internal proof fn Piece.cost_is_area(self, x: Rational) {
   laws.differences(@cost(x), @cost(start), zero())
 }
 
+internal proof fn Piece.end_cost_is_area(self, mean: Rational) {
+  spec (start, end) = (@start.value(), @end.value())
+
+  require mean.times(ratio(2, 1)) == @slope(start).plus(@slope(end))
+
+  claim @cost(end) == @cost(start).plus(end.minus(start).times(mean))
+
+  half = laws.halfway(@slope(start), @slope(end))
+  laws.doubling(mean)
+  prove mean.equals(half) by { laws.as_integers([mean, half], [], []) }
+  @cost_is_area(end)
+}
+
 internal proof fn Piece.slope_rises_by(self, x: Rational, y: Rational) {
   claim @slope(y)
     .minus(@slope(x))
