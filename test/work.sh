@@ -40,5 +40,6 @@ is_linear 'var curve = curve_with(short)' 'curve.supply_at(long)'
 
 at_most 1000000000 'var curves = tariffs(100)' 'added_up(curves)'
 at_most 200000000 'var sources = generators(100)' 'Pool(sources)'
+at_most 20000000 'var pool = Pool(generators(100))' 'pool.split("20000")'
 
 exit $status
