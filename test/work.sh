@@ -20,13 +20,20 @@ at_most() {
   [ "$units" -le "$1" ] || { echo "$3 took $units units, and may take $1"; status=1; }
 }
 
-# If `long` has 8 times the digits, CALL takes at most 10 times the work. The call can also use
-# `short`, and whatever SETUP names.
+# If `long` has 8 times the digits, CALL takes at most 10 times the work, beyond what the optional
+# call EXCEPT takes. Both can also use `short`, and whatever SETUP names.
 is_linear() {
-  setup="var short = Fraction(-355, 113); $1"
-  less=$(work "var long = long_fraction(10); $setup" "$2") || exit 1
-  more=$(work "var long = long_fraction(13); $setup" "$2") || exit 1
+  less=$(extra_work 10 "$@") || exit 1
+  more=$(extra_work 13 "$@") || exit 1
   [ "$more" -le $((10 * less)) ] || { echo "$2 grew from $less units to $more"; status=1; }
+}
+
+extra_work() {
+  setup="var long = long_fraction($1), short = Fraction(-355, 113); $2"
+  units=$(work "$setup" "$3") || return 1
+  excepted=0
+  if [ -n "$4" ]; then excepted=$(work "$setup" "$4") || return 1; fi
+  echo $((units - excepted))
 }
 
 for call in add sub mul div compare; do
@@ -37,6 +44,13 @@ done
 is_linear 'var a = curve_with(long), b = curve_with(short)' 'a.add(b)'
 is_linear 'var curve = curve_with(short)' 'curve.slope_at(long)'
 is_linear 'var curve = curve_with(short)' 'curve.supply_at(long)'
+
+# A split's cost squares the total. Apart from that one number, each source only meets a long price,
+# or a long part of a tie.
+is_linear 'var curved = Pool(generators(20)), total = long.add("3000")' \
+  'curved.split(total)' 'curved.curve.cost_at(total)'
+is_linear 'var tied = Pool(tariffs(5) + tariffs(5)), total = long.add("3000")' \
+  'tied.split(total)' 'tied.curve.cost_at(total)'
 
 at_most 1000000000 'var curves = tariffs(100)' 'added_up(curves)'
 at_most 200000000 'var sources = generators(100)' 'Pool(sources)'
