@@ -145,59 +145,47 @@ pub fn Pool.split(self, total: Fraction) -> Split fails OutOfRange {
   price = @curve.slope_at(total) else fail OutOfRange { total, range: @curve.range() }
   supplies = @sources.map(source => source.supply_at(price))
   proof ranges_add_up(supplies, @sources, price.value())
-  shares = share_out(supplies, total) else panic("the sources can supply a total at its own price")
+  shares = share_out(supplies, total)
 
   proof are_fair_shares(values(shares), @sources, total.value(), price.value())
 
   // Each source is at its best at one price, which is what makes the split the cheapest.
   prove all_earn_most(@sources, values(shares), price.value())
   proof one_price_is_cheapest(@sources, values(shares), price.value())
-  Split { shares, cost: @total_cost(shares), price }
+  cost = @curve.cost_at(total) else panic("a total that has a slope has a cost")
+  Split { shares, cost, price }
 }
 
-fn Pool.total_cost(self, shares: [Fraction]) -> Fraction {
-  require shares.size == @sources.size
-  proved require every index, source in @sources { source.allows(shares[index].value()) }
-  claim result.value() == cost_of(@sources, values(shares))
+// Picks an amount from each range so that they add up to the total. Each is the same part of the
+// way through its range, so that the order favors nobody.
+fn share_out(ranges: [Range], total: Fraction) -> List<Fraction> {
+  spec low_sum = sum_of(lows_of(ranges))
+  spec high_sum = sum_of(highs_of(ranges))
 
-  var cost = Fraction(0)
-  for index, source in @sources {
-    invariant cost.value() == sum_of_first(index, costs(@sources, values(shares)))
-
-    cost =
-      cost.add(source.cost_at(shares[index]) else panic("a share is within its source's range"))
-  }
-
-  cost
-}
-
-// Picks an amount from each range so that they add up to the total, or returns none if they can't.
-// Each is the same part of the way through its range, so that the order favors nobody.
-fn share_out(ranges: [Range], total: Fraction) -> List<Fraction>? {
   proved require every range in ranges { range.low.value().at_most(range.high.value()) }
-  claim (result is not none)
-    == (sum_of(lows_of(ranges)).at_most(total.value())
-      and total.value().at_most(sum_of(highs_of(ranges))))
-  claim if result is some(shares) { is_shared_out(ranges, values(shares), total.value()) }
-  claim if result is some(shares) {
-    fair = part_reaching(sum_of(lows_of(ranges)), sum_of(highs_of(ranges)), total.value())
-    every index, range in ranges {
-      shares[index].value() == part_way(range.low.value(), range.high.value(), fair)
-    }
+  proved require low_sum.at_most(total.value()) and total.value().at_most(high_sum)
+
+  claim is_shared_out(ranges, values(result), total.value())
+  claim every index, range in ranges {
+    result[index].value() == part_way(
+      range.low.value(),
+      range.high.value(),
+      part_reaching(low_sum, high_sum, total.value()),
+    )
   }
 
   lows = ranges.map(range => range.low)
-  highs = ranges.map(range => range.high)
+  widths = ranges.map(range => range.high.sub(range.low))
+  spec highs = ranges.map(range => range.high)
   proof laws.same_sum(values(lows), lows_of(ranges))
   proof laws.same_sum(values(highs), highs_of(ranges))
-  least = Fraction.sum(lows)
-  most = Fraction.sum(highs)
-  if total.is_less_than(least) or most.is_less_than(total) { return none }
+  proof widths_add_up(values(lows), values(highs), values(widths), ranges.size)
 
-  room = most.sub(least)
-  part = if room.is_zero() { Fraction(0) } else { total.sub(least).div(room) }
+  // Without a tie, the amounts may be very long numbers, and there's no need to add them up.
+  room = Fraction.sum(widths)
+  part = if room.is_zero() { Fraction(0) } else { total.sub(Fraction.sum(lows)).div(room) }
   shares = ranges.map(range => range.low.add(part.mul(range.high.sub(range.low))))
-  proof part_reaches_total(least.value(), most.value(), total.value(), part.value())
+  proof part_reaches_total(low_sum, high_sum, total.value(), part.value())
   proof equal_parts_share_out(ranges, values(lows), values(highs), values(shares), part.value())
   shares
 }

@@ -47,6 +47,21 @@ proof fn met_total_is_allowed(pool: Pool, shares: [Rational], total: Rational) {
 
 spec fn is_proper(part: Rational) -> Bool { 0 <= part.top <= part.bottom }
 
+proof fn widths_add_up(lows: [Rational], highs: [Rational], widths: [Rational], count: Int) {
+  require 0 <= count <= widths.size, lows.size == widths.size, highs.size == widths.size
+  require every index in 0..widths.size { widths[index] == highs[index].minus(lows[index]) }
+  decreases count
+  claim sum_of_first(count, widths) == sum_of_first(count, highs).minus(sum_of_first(count, lows))
+
+  if count == 0 {
+    laws.differences(zero(), zero(), zero())
+  } else {
+    last = count - 1
+    widths_add_up(lows, highs, widths, last)
+    laws.sums_regroup(sum_of_first(last, highs), sum_of_first(last, lows), highs[last], lows[last])
+  }
+}
+
 proof fn part_reaches_total(least: Rational, most: Rational, total: Rational, part: Rational) {
   require least.at_most(total), total.at_most(most)
   require if most.minus(least) == zero() {

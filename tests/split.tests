@@ -119,5 +119,8 @@ test "a hundred sources of very different sizes are still split exactly" {
     total = piece.start.add(piece.end).div("2")
     split = pool.split(total)
     expect Fraction.sum(split.shares) == total and pool.curve.cost_at(total) == split.cost
+
+    costs = List.filled_by(100, index => sources[index].cost_at(split.shares[index]))
+    expect Fraction.sum(costs.map(cost => cost else panic("it's out of range"))) == split.cost
   }
 }
