@@ -79,6 +79,7 @@ fn divide_exactly(number: Integer, factor: Integer) -> Integer {
   proved require factor.value() != 0 and number.value() % factor.value() == 0
   claim result.value() * factor.value() == number.value()
 
+  if factor.to_int() == 1 { return number }
   (number.div_rem_truncated(factor) else panic("a common factor isn't 0")).quotient
 }
 
