@@ -64,6 +64,7 @@ test "offers are refused at their first fault" {
     ([(2, 0), (3, 5), (2, 9)], :slope_falls("5")),
     ([(2, 0), (3, 5), (2, 5), (4, 5), (4, 9)], :slope_falls("5")),
     ([(2, 0), (3, 5), (4, 4)], :out_of_order("5")),
+    ([(2, 0), (3, 5), (2, 4)], :out_of_order("5")),
   )
 
   expect Curve.of_supply(offers(pairs), "0") fails refusal and refusal == expected
