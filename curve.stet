@@ -84,6 +84,7 @@ pub fn Curve.new(pieces: [Piece]) -> Curve fails Refusal {
   }
 
   for index in 0..pieces.size {
+    // So a fault that's found here is the first.
     invariant is_sound_before(pieces, index)
 
     if find_fault(pieces, index) is some(refusal) { fail refusal }

@@ -114,6 +114,7 @@ fn Batch.apply(self, take a: Nat, take b: Nat) -> (Nat, Nat) {
     spec x_done = limbs_value(old_xs[..at])
     spec y_done = limbs_value(old_ys[..at])
 
+    // The limbs from `at` on are untouched, and those before it hold the new numbers so far.
     invariant xs[at..] == old_xs[at..] and ys[at..] == old_ys[at..]
     invariant is_worth(xs[..at], x_carry, @first(x_done, y_done))
     invariant is_worth(ys[..at], y_carry, @second(x_done, y_done))

@@ -6,7 +6,7 @@
 
 part proofs/rational, proofs/coprime, proofs/algebra, proofs/sums
 
-import ./divisor { gcd, gcd_divides, gcd_is_symmetric, gcd_scales }
+import ./divisor { gcd, gcd_divides, gcd_scales }
 
 pub spec data Rational { top: Int, bottom: Int } where bottom > 0 and is_reduced(top, bottom)
 

@@ -10,18 +10,11 @@ pub spec fn are_coprime(a: Int, b: Int) -> Bool {
 pub proof fn reduced_is_coprime(top: Int, bottom: Int) {
   about is_reduced(top, bottom)
   claim is_reduced(top, bottom) == (bottom > 0 and are_coprime(top, bottom))
-
-  unfold is_reduced(top, bottom)
-  unfold are_coprime(top, bottom)
 }
 
 pub proof fn coprime_is_symmetric(a: Int, b: Int) {
   about are_coprime(a, b)
   claim are_coprime(a, b) == are_coprime(b, a)
-
-  unfold are_coprime(a, b)
-  unfold are_coprime(b, a)
-  gcd_is_symmetric(max(a, -a), max(b, -b))
 }
 
 // Two integers are coprime exactly if a sum of their multiples is 1, which is Bezout's identity.
@@ -56,7 +49,6 @@ proof fn making_one_is_coprime(a: Int, b: Int, x: Int, y: Int) {
   require x * a + y * b == 1
   claim are_coprime(a, b)
 
-  unfold are_coprime(a, b)
   (m, n) = (max(a, -a), max(b, -b))
   (p, q) = (if a < 0 { -x } else { x }, if b < 0 { -y } else { y })
   common = gcd(m, n)

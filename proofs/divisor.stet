@@ -57,7 +57,7 @@ proof fn leading_bits_decide(batch: Batch, a: Int, b: Int, unit: Int) {
   prove batch.second(a, b) == batch.second(x, y) * unit + batch.second(a % unit, b % unit)
 }
 
-pub proof fn gcd_is_symmetric(a: Int, b: Int) {
+proof fn gcd_is_symmetric(a: Int, b: Int) {
   require a >= 0, b >= 0
   claim gcd(a, b) == gcd(b, a)
 }

@@ -49,6 +49,8 @@ proof fn sum_is_reduced(
   laws.product_is_coprime(theirs, c, mine)
   laws.multiple_keeps_coprime(mine, a * theirs, c)
   laws.multiple_keeps_coprime(theirs, c * mine, a)
+
+  // So neither has a factor of the top, and nor does any other part of the bottom.
   laws.factors_are_coprime(top, mine, factor, 1)
   laws.factors_are_coprime(top, theirs, factor, 1)
   laws.product_is_coprime(top, scaled.denominator.value(), mine)
@@ -70,6 +72,7 @@ proof fn product_is_reduced(x: Fraction, y: Fraction, left: Fraction, right: Fra
   claim q * s > 0 and is_reduced(p * r, q * s)
   claim x.value().times(y.value()) == ratio(p * r, q * s)
 
+  // Each factor of the top is coprime with each factor of the bottom.
   (first, second) = (common_factor(a, d), common_factor(c, b))
   laws.factors_are_coprime(p, s, first, second)
   laws.factors_are_coprime(r, q, second, first)
@@ -90,7 +93,6 @@ proof fn inverse_divides(x: Fraction, divisor: Fraction, top: Int, bottom: Int) 
   claim bottom > 0 and is_reduced(top, bottom)
   claim x.value().times(ratio(top, bottom)) == x.value().divided_by(divisor.value())
 
-  laws.ratio_equality(c, d, 0, 1)
   laws.ratio_times(a, b, top, bottom)
   laws.ratio_quotient(a, b, c, d)
   laws.quotient_is_unique(x.value(), divisor.value(), signed_ratio(a * d, b * c))

@@ -53,9 +53,7 @@ proof fn widths_add_up(lows: [Rational], highs: [Rational], widths: [Rational], 
   decreases count
   claim sum_of_first(count, widths) == sum_of_first(count, highs).minus(sum_of_first(count, lows))
 
-  if count == 0 {
-    laws.differences(zero(), zero(), zero())
-  } else {
+  if count > 0 {
     last = count - 1
     widths_add_up(lows, highs, widths, last)
     laws.sums_regroup(sum_of_first(last, highs), sum_of_first(last, lows), highs[last], lows[last])

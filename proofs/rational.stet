@@ -293,11 +293,7 @@ pub proof fn doubling(a: Rational) {
   same_bottom(a.top, a.top, a.bottom)
 }
 
-pub proof fn double_is_zero(a: Rational) {
-  claim a.plus(a).equals(zero()) == a.equals(zero())
-
-  as_integers([a], [], [])
-}
+pub proof fn double_is_zero(a: Rational) { claim a.plus(a).equals(zero()) == a.equals(zero()) }
 
 pub proof fn quotient_is_unique(a: Rational, divisor: Rational, quotient: Rational) {
   require divisor != zero(), quotient.times(divisor) == a
