@@ -42,11 +42,20 @@ demo/main.stet is a longer example, with three power plants. Build it with `stet
 | `Pool(curves).curve` | The cheapest cost for every total. It's an ordinary curve, so it can be a source in a larger pool. |
 | `pool.split(total)` | The `shares` in the sources' order, their `cost`, and the marginal `price`. It fails with `OutOfRange` if the sources can't meet the total. |
 
-A description that isn't a convex curve fails with a `Refusal`, which gives the first amount at which it goes wrong: `:slope_falls(amount)`, `:cost_jumps(amount)`, `:gap_or_overlap(amount)` or `:out_of_order(amount)`, or else `:empty`. Two curves are `==` if they allow the same amounts at the same costs.
+A description that isn't a convex curve fails with a `Refusal`, which gives its first fault and the amount where it is: `:slope_falls(amount)`, `:cost_jumps(amount)`, `:gap_or_overlap(amount)` or `:out_of_order(amount)`, or else `:empty`. Two curves are `==` if they allow the same amounts at the same costs.
 
 **Numbers.** Where a `Fraction` is expected, write a literal such as `"2.5"` or `"100/3"`. At run time, use `Fraction(5)`, `Fraction(100, 3)`, `Fraction.read(text)` or `Fraction.from_float(x)`. A fraction has `add`, `sub`, `mul`, `div`, `compare`, `to_fixed(places)` and `to_float()`, and prints exactly.
 
-**Speed.** Pooling takes one sort and one pass, and a split one pass over the sources. But exact numbers get longer as more different quadratic terms overlap. With five-digit terms that all differ, 100 sources pooled in 0.02 s, and 1,000 in 2.5 s, where a split took 0.7 s. With only straight pieces, 100,000 pooled in 0.2 s.
+**Speed.** Pooling takes one sort and one pass, and a split one pass over the sources. But exact numbers get longer as more different quadratic terms overlap, so twice as many such sources take five to eight times as long to pool. Terms with few digits are much quicker than floats, which have up to 17.
+
+| Sources, all different | Pooling | One split |
+|-|-|-|
+| 100,000 straight | 0.5 s | 0.2 s |
+| 1,000 quadratic, with five-digit terms | 0.6 s | 0.01 s |
+| 100 quadratic, from floats | 0.04 s | 0.002 s |
+| 1,000 quadratic, from floats | 8 s | 0.07 s |
+
+Adding curves one after another slows down in the same way. With 20 points from floats in each, 100 curves took 0.3 s, and 400 took 16 s.
 
 ## What's proved
 **Pools**
@@ -77,6 +86,8 @@ A description that isn't a convex curve fails with a `Refusal`, which gives the 
 
 ## What's only tested
 - Reading, printing and rounding fractions, literals such as `"2.5"`, and converting to and from floats.
-- The words of a refusal, and the demo.
+- The words of a refusal, and which one is given if a piece or an offer has two faults.
+- How much work a call takes when its numbers are long, which test/work.sh counts.
+- The demo.
 
 The tests also check the proved rules in other ways, in case a claim is itself wrong. Generated curves are compared with the area under their slope, and generated pools with a search over pairs of pieces.
