@@ -3,6 +3,7 @@
 
 part add
 part supply
+part steps
 part meaning
 part proofs/curve
 part proofs/equal
@@ -11,7 +12,9 @@ part proofs/supply
 part proofs/slope
 part proofs/points, proofs/offers
 
+import big { Integer }
 import ./fraction { Fraction }
+import ./multiple { amount_of, count_down, count_up }
 import ./piece { Piece, is_paying }
 import ./rational as laws { Rational, zero }
 

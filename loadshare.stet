@@ -18,6 +18,7 @@ pub type Point = curve.Point
 pub type Offer = curve.Offer
 pub type Range = curve.Range
 pub type Refusal = curve.Refusal
+pub type StepRefusal = curve.StepRefusal
 pub type Pool = pool.Pool
 pub type Split = pool.Split
 pub type OutOfRange = pool.OutOfRange

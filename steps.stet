@@ -1,0 +1,60 @@
+// A curve whose source can only take whole multiples of a step size.
+
+part of curve
+
+// Why a call in steps has no answer. The first case that applies is given.
+pub type StepRefusal = step_not_positive(Fraction) | no_multiple
+
+StepRefusal is Shown {
+  fn text(self) -> Text {
+    match self {
+      :step_not_positive(step) => "a step size has to be above 0, but it's {step}"
+      :no_multiple => "the curve's range holds no multiple of the step size"
+    }
+  }
+}
+
+// The counts of steps from `low` to `high`, with both ends included.
+internal data Counts { low: Integer, high: Integer }
+
+internal fn Counts.amounts(self, step: Fraction) -> Range {
+  Range { low: amount_of(@low, step), high: amount_of(@high, step) }
+}
+
+// Returns the lowest and highest of the allowed multiples that earn the most at this price.
+pub fn Curve.supply_in_steps(self, price: Fraction, step: Fraction) -> Range fails StepRefusal {
+  if step.is_at_most(Fraction(0)) { fail :step_not_positive(step) }
+  if @allowed_counts(step) is none { fail :no_multiple }
+  @best_counts(price, step).amounts(step)
+}
+
+// Returns none if the range holds no multiple.
+internal fn Curve.allowed_counts(self, step: Fraction) -> Counts? {
+  range = @range()
+  (low, high) = (count_up(range.low, step), count_down(range.high, step))
+  if low.compare(high) > 0 { return none }
+  Counts { low, high }
+}
+
+internal fn Curve.best_counts(self, price: Fraction, step: Fraction) -> Counts {
+  Counts {
+    low: @supply_end_in_steps(price, step, takes_ties: false),
+    high: @supply_end_in_steps(price, step, takes_ties: true),
+  }
+}
+
+// Returns the count beyond which no step is worth taking. Every step that lies within the ordinary
+// supply pays, and none beyond it does, so only the one across its end has to be priced.
+fn Curve.supply_end_in_steps(self, price: Fraction, step: Fraction, takes_ties: Bool) -> Integer {
+  count = count_down(@supply_end(price, takes_ties), step)
+  takes_next = amount_of(count, step).is_less_than(@range().low)
+    or (@price_of_step(count, step) is some(next) and pays(next, price, takes_ties))
+  if takes_next { count.add_int(1) } else { count }
+}
+
+// Returns the price of the step from this count to the next, or none if either is out of range.
+internal fn Curve.price_of_step(self, count: Integer, step: Fraction) -> Fraction? {
+  before = try @cost_at(amount_of(count, step))
+  after = try @cost_at(amount_of(count.add_int(1), step))
+  after.sub(before).div(step)
+}
