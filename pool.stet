@@ -1,8 +1,10 @@
 // Several sources that share one load.
 
-part sweep, proofs/pool, proofs/changes, proofs/sweep, proofs/cheapest, proofs/order
+part sweep, step_split
+part proofs/pool, proofs/changes, proofs/sweep, proofs/cheapest, proofs/order
 
-import ./curve { Curve, Offer, Range }
+import big { Integer }
+import ./curve { Counts, Curve, Offer, Range, StepRefusal }
 import ./fraction { Fraction, values }
 import ./piece { Piece, is_paying }
 import ./rational as laws { Rational, sum_of, sum_of_first, zero }

@@ -3,13 +3,20 @@
 part of curve
 
 // Why a call in steps has no answer. The first case that applies is given.
-pub type StepRefusal = step_not_positive(Fraction) | no_multiple
+pub type StepRefusal =
+  | step_not_positive(Fraction)
+  // A curve that's asked for its supply holds no multiple.
+  | no_multiple
+  // The position, counted from 0, of a pool's first source that holds no multiple.
+  | no_multiple_in_source(Size)
 
 StepRefusal is Shown {
   fn text(self) -> Text {
     match self {
       :step_not_positive(step) => "a step size has to be above 0, but it's {step}"
       :no_multiple => "the curve's range holds no multiple of the step size"
+      :no_multiple_in_source(position) =>
+        "the source at position {position} holds no multiple of the step size"
     }
   }
 }

@@ -2,6 +2,24 @@
 
 import loadshare { Curve, Fraction, Piece, Point }
 
+pub fn source(
+  start: Fraction,
+  end: Fraction,
+  linear: Fraction = Fraction(0),
+  quadratic: Fraction = Fraction(0),
+) -> Curve {
+  Curve([Piece { start, end, linear, quadratic }])
+}
+
+// Their ends aren't whole numbers.
+pub fn uneven_pair() -> List<Curve> {
+  [source("0.5", "3.5", linear: "1"), source("1.2", "4.8", linear: "2")]
+}
+
+pub fn battery_and_plant() -> List<Curve> {
+  [source("-5.2", "5.2", linear: "4", quadratic: "0.5"), source("0", "10", linear: "1")]
+}
+
 pub fn engine() -> Curve {
   Curve([Piece { start: "10", end: "100", constant: "50", linear: "2", quadratic: "0.03" }])
 }
