@@ -3,7 +3,7 @@
 part sweep, step_split
 part proofs/pool, proofs/changes, proofs/sweep, proofs/cheapest, proofs/order
 
-import big { Integer }
+import ./apportion { add_up }
 import ./curve { Counts, Curve, Offer, Range, StepRefusal }
 import ./fraction { Fraction, values }
 import ./piece { Piece, is_paying }

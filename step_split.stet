@@ -20,11 +20,8 @@ fn allowed_counts(sources: [Curve], step: Fraction) -> List<Counts> fails StepRe
 }
 
 fn total_counts(parts: [Counts]) -> Counts {
-  var low = Integer.from_int(0), high = Integer.from_int(0)
-  for counts in parts {
-    low = low.add(counts.low)
-    high = high.add(counts.high)
+  Counts {
+    low: add_up(parts.map(counts => counts.low)),
+    high: add_up(parts.map(counts => counts.high)),
   }
-
-  Counts { low, high }
 }
