@@ -21,4 +21,5 @@ pub type Refusal = curve.Refusal
 pub type StepRefusal = curve.StepRefusal
 pub type Pool = pool.Pool
 pub type Split = pool.Split
+pub type StepSplit = pool.StepSplit
 pub type OutOfRange = pool.OutOfRange

@@ -3,10 +3,13 @@
 part sweep, step_split
 part proofs/pool, proofs/changes, proofs/sweep, proofs/cheapest, proofs/order
 
-import ./apportion { add_up }
+import big { Integer }
+import ./apportion { add_up, apportion }
 import ./curve { Counts, Curve, Offer, Range, StepRefusal }
 import ./fraction { Fraction, values }
+import ./multiple { amount_of, count_down }
 import ./piece { Piece, is_paying }
+import ./ranking { Ranking }
 import ./rational as laws { Rational, sum_of, sum_of_first, zero }
 
 // `curve` gives the cheapest cost of each total that the sources can meet together.

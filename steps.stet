@@ -9,6 +9,10 @@ pub type StepRefusal =
   | no_multiple
   // The position, counted from 0, of a pool's first source that holds no multiple.
   | no_multiple_in_source(Size)
+  // The total, and the reach.
+  | out_of_reach(Fraction, Range)
+  // The multiples just below and above the total.
+  | between_multiples(Fraction, Fraction)
 
 StepRefusal is Shown {
   fn text(self) -> Text {
@@ -17,6 +21,10 @@ StepRefusal is Shown {
       :no_multiple => "the curve's range holds no multiple of the step size"
       :no_multiple_in_source(position) =>
         "the source at position {position} holds no multiple of the step size"
+      :out_of_reach(total, reach) =>
+        "in steps, the sources can meet a total from {reach.low} to {reach.high}, but not {total}"
+      :between_multiples(below, above) =>
+        "the total isn't a multiple of the step size, but lies between {below} and {above}"
     }
   }
 }
