@@ -56,4 +56,13 @@ at_most 1000000000 'var curves = tariffs(100)' 'added_up(curves)'
 at_most 200000000 'var sources = generators(100)' 'Pool(sources)'
 at_most 20000000 'var pool = Pool(generators(100))' 'pool.split("20000")'
 
+# A split in steps goes by the number of sources, and not by the number of steps.
+for step in 0.1 0.000001 1e-15; do
+  at_most 400000000 'var pool = Pool(rounded_generators(1000))' \
+    "pool.split_in_steps(\"200000\", \"$step\")"
+done
+
+# Here the search has thousands of steps to go, and mustn't look at every source for each.
+at_most 1000000000 'var pool = Pool(ragged(10000))' 'pool.split_in_steps("9000", "1")'
+
 exit $status

@@ -18,6 +18,26 @@ fn generators(count: Size) -> List<Curve> {
   curves
 }
 
+// The same kind, with five-digit terms.
+fn rounded_generators(count: Size) -> List<Curve> {
+  var rng = random.new(1), curves = List<Curve>()
+  for _ in 0..count {
+    start = Fraction(10_000 + rng.below(40_000), 1_000)
+    end = Fraction(20_000 + rng.below(40_000), 100)
+    linear = Fraction(70_000 + rng.below(20_000), 10_000)
+    quadratic = Fraction(10_000 + rng.below(90_000), 10_000_000)
+    curves.push(Curve([Piece { start, end, linear, quadratic }]))
+  }
+
+  curves
+}
+
+// In steps of 1, each loses most of a step at its end, and no two have the same price. So a split
+// in steps is as far as it can be from the ordinary one.
+fn ragged(count: Size) -> List<Curve> {
+  List.filled_by(count, at => Curve([Piece { start: "0", end: "1.99", linear: Fraction(at) }]))
+}
+
 // Each has five straight pieces, with corners of its own.
 fn tariffs(count: Size) -> List<Curve> {
   var rng = random.new(1), curves = List<Curve>()
@@ -70,4 +90,26 @@ test "measured sources are split exactly" {
   split = pool.split(total)
   costs = List.filled_by(20, index => cost_of(pool.sources[index], split.shares[index]))
   expect Fraction.sum(split.shares) == total and Fraction.sum(costs) == split.cost
+}
+
+test "a thousand generators are split in steps, and no step is worth moving" {
+  set_time_limit(120s)
+  (pool, total) = (Pool(rounded_generators(1000)), Fraction(200_000))
+  for step in [Fraction(1, 10), Fraction(1, 1_000_000)] {
+    split = pool.split_in_steps(total, step)
+    expect Fraction.sum(split.shares) == total and Fraction.sum(split.costs) == split.cost
+
+    last = split.last_price else panic("the total isn't the lowest")
+    for index, source in pool.sources {
+      (share, cost) = (split.shares[index], split.costs[index])
+      expect share.div(step).denominator.to_int() == 1 and cost == cost_of(source, share)
+      if source.cost_at(share.sub(step)) is some(less) {
+        expect cost.sub(less).is_at_most(last.mul(step))
+      }
+
+      if source.cost_at(share.add(step)) is some(more) {
+        expect last.mul(step).is_at_most(more.sub(cost))
+      }
+    }
+  }
 }
