@@ -22,6 +22,19 @@ fn main() {
   Console.print("{split.shares}")  // [200/3, 160/3]
   Console.print("{split.cost.to_fixed(2)} in all, at {split.price}")  // 516.67 in all, at 6
   Console.print("{pool.curve.supply_at("5").low}")  // 90
+
+  // If the sources only take whole multiples of 10, the shares still add up.
+  stepped = pool.split_in_steps("120", step: "10")
+  Console.print("{stepped.shares} cost {stepped.costs}")  // [70, 50] cost [337, 180]
+  if stepped.next_price is some(price) {
+    Console.print("{stepped.cost} in all, and more at {price}")  // 517 in all, and more at 6
+  }
+
+  _ = pool.split_in_steps("125", step: "10") catch refusal {
+    if refusal is :between_multiples(below, above) {
+      Console.print("try {below} or {above}")  // try 120 or 130
+    }
+  }
 }
 ```
 
@@ -41,19 +54,36 @@ demo/main.stet is a longer example, with three power plants. Build it with `stet
 | `curve.add(other)` | Both costs for the same amount, or none if the curves have no amount in common. |
 | `Pool(curves).curve` | The cheapest cost for every total. It's an ordinary curve, so it can be a source in a larger pool. |
 | `pool.split(total)` | The `shares` in the sources' order, their `cost`, and the marginal `price`. It fails with `OutOfRange` if the sources can't meet the total. |
+| `pool.split_in_steps(total, step)` | The cheapest `shares` that are whole multiples of `step`, each source's own cost in `costs`, their sum as `cost`, and the `last_price` and `next_price`. |
+| `pool.reach_in_steps(step)` | The `low` and `high` ends of the totals that the sources can meet in such steps. |
+| `curve.supply_in_steps(price, step)` | The lowest and highest of the curve's allowed multiples that earn the most at a price. |
 
 A description that isn't a convex curve fails with a `Refusal`, which gives its first fault and the amount where it is: `:slope_falls(amount)`, `:cost_jumps(amount)`, `:gap_or_overlap(amount)` or `:out_of_order(amount)`, or else `:empty`. Two curves are `==` if they allow the same amounts at the same costs.
 
+**Steps.** A step size is any number above 0, and a source may take the multiples of it, counted from 0, that lie in its range. A step's price is the cost that it adds, divided by its size. `last_price` is what the cheapest split of one step less would save, and `next_price` what that of one step more would add, each divided by the step size. They're none at the lowest and the highest total.
+
+Each source takes all its steps that are priced below the last price. The steps still needed are shared in proportion to how many each has at exactly that price. Each gets the whole part of its portion, and those left over go one each to the largest fractional parts, and among equal ones to the source listed first.
+
+The three calls fail with a `StepRefusal`, which prints as plain words. It's the first of these that applies:
+
+| Case | From | When |
+|-|-|-|
+| `:step_not_positive(step)` | all three | The step size isn't above 0. |
+| `:no_multiple` | supply | The curve's range holds no multiple. |
+| `:no_multiple_in_source(position)` | split, reach | A source's range holds none. This is the first such source, counted from 0. |
+| `:out_of_reach(total, reach)` | split | The total is outside the reach. |
+| `:between_multiples(below, above)` | split | The total isn't a multiple. |
+
 **Numbers.** Where a `Fraction` is expected, write a literal such as `"2.5"` or `"100/3"`. At run time, use `Fraction(5)`, `Fraction(100, 3)`, `Fraction.read(text)` or `Fraction.from_float(x)`. A fraction has `add`, `sub`, `mul`, `div`, `compare`, `to_fixed(places)` and `to_float()`, and prints exactly.
 
-**Speed.** Pooling takes one sort and one pass, and a split one pass over the sources. But exact numbers get longer as more different quadratic terms overlap, so twice as many such sources take five to eight times as long to pool. Terms with few digits are much quicker than floats, which have up to 17.
+**Speed.** Pooling takes one sort and one pass, and a split one pass over the sources. A split in steps takes a few passes, however many steps the ranges hold. But exact numbers get longer as more different quadratic terms overlap, so twice as many such sources take five to eight times as long to pool. Terms with few digits are much quicker than floats, which have up to 17.
 
-| Sources, all different | Pooling | One split |
-|-|-|-|
-| 100,000 straight | 0.5 s | 0.2 s |
-| 1,000 quadratic, with five-digit terms | 0.6 s | 0.01 s |
-| 100 quadratic, from floats | 0.04 s | 0.002 s |
-| 1,000 quadratic, from floats | 8 s | 0.07 s |
+| Sources, all different | Pooling | One split | One in steps |
+|-|-|-|-|
+| 100,000 straight | 0.5 s | 0.2 s | 0.8 s |
+| 1,000 quadratic, with five-digit terms | 0.6 s | 0.01 s | 0.02 s |
+| 100 quadratic, from floats | 0.04 s | 0.002 s | 0.002 s |
+| 1,000 quadratic, from floats | 8 s | 0.07 s | 0.07 s |
 
 Adding curves one after another slows down in the same way. With 20 points from floats in each, 100 curves took 0.3 s, and 400 took 16 s.
 
@@ -88,6 +118,7 @@ Adding curves one after another slows down in the same way. With 20 points from 
 - Reading, printing and rounding fractions, literals such as `"2.5"`, and converting to and from floats.
 - The words of a refusal, and which one is given if a piece or an offer has two faults.
 - How much work a call takes when its numbers are long, which test/work.sh counts.
-- The demo.
+- Everything about steps.
+- The demo, and the example above, which test/readme.sh runs.
 
 The tests also check the proved rules in other ways, in case a claim is itself wrong. Generated curves are compared with the area under their slope, and generated pools with a search over pairs of pieces.
