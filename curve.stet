@@ -10,11 +10,14 @@ part proofs/equal
 part proofs/add
 part proofs/supply
 part proofs/slope
+part proofs/steps
 part proofs/points, proofs/offers
 
 import big { Integer }
 import ./fraction { Fraction }
-import ./multiple { amount_of, count_down, count_up }
+import ./multiple as multiples {
+  amount_of, count_down, count_up, is_multiple, multiple, steps_to_cover, steps_within,
+}
 import ./piece { Piece, is_paying }
 import ./rational as laws { Rational, zero }
 

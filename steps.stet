@@ -33,18 +33,54 @@ StepRefusal is Shown {
 internal data Counts { low: Integer, high: Integer }
 
 internal fn Counts.amounts(self, step: Fraction) -> Range {
+  claim result.low.value() == multiple(@low.value(), step.value())
+  claim result.high.value() == multiple(@high.value(), step.value())
+
   Range { low: amount_of(@low, step), high: amount_of(@high, step) }
 }
 
 // Returns the lowest and highest of the allowed multiples that earn the most at this price.
 pub fn Curve.supply_in_steps(self, price: Fraction, step: Fraction) -> Range fails StepRefusal {
+  spec size = step.value()
+
+  claim never panics except ["deep recursion"]
+  claim terminates
+  claim succeeds == @takes_steps_of(size)
+  claim if fails refusal {
+    if zero().below(size) {
+      refusal is :no_multiple and @holds_no_multiple(size)
+    } else {
+      refusal == :step_not_positive(step)
+    }
+  }
+
+  claim if succeeds {
+    @earns_most_in_steps(result.low.value(), price.value(), size)
+      and @earns_most_in_steps(result.high.value(), price.value(), size)
+  }
+
+  claim if succeeds {
+    every x: Rational {
+      (result.covers(x) and is_multiple(x, size)) == @earns_most_in_steps(x, price.value(), size)
+    }
+  }
+
   if step.is_at_most(Fraction(0)) { fail :step_not_positive(step) }
   if @allowed_counts(step) is none { fail :no_multiple }
+  proof best_multiples_lie_between(self, price.value(), size)
   @best_counts(price, step).amounts(step)
 }
 
 // Returns none if the range holds no multiple.
 internal fn Curve.allowed_counts(self, step: Fraction) -> Counts? {
+  proved require zero().below(step.value())
+  claim (result is not none) == @takes_steps_of(step.value())
+  claim if result is none { @holds_no_multiple(step.value()) }
+  claim if result is some(counts) {
+    counts.low.value() == @fewest_steps(step.value())
+      and counts.high.value() == @most_steps(step.value())
+  }
+
   range = @range()
   (low, high) = (count_up(range.low, step), count_down(range.high, step))
   if low.compare(high) > 0 { return none }
@@ -52,6 +88,10 @@ internal fn Curve.allowed_counts(self, step: Fraction) -> Counts? {
 }
 
 internal fn Curve.best_counts(self, price: Fraction, step: Fraction) -> Counts {
+  proved require @takes_steps_of(step.value())
+  claim result.low.value() == @steps_supplied(price.value(), step.value(), false)
+  claim result.high.value() == @steps_supplied(price.value(), step.value(), true)
+
   Counts {
     low: @supply_end_in_steps(price, step, takes_ties: false),
     high: @supply_end_in_steps(price, step, takes_ties: true),
@@ -61,7 +101,12 @@ internal fn Curve.best_counts(self, price: Fraction, step: Fraction) -> Counts {
 // Returns the count beyond which no step is worth taking. Every step that lies within the ordinary
 // supply pays, and none beyond it does, so only the one across its end has to be priced.
 fn Curve.supply_end_in_steps(self, price: Fraction, step: Fraction, takes_ties: Bool) -> Integer {
-  count = count_down(@supply_end(price, takes_ties), step)
+  proved require @takes_steps_of(step.value())
+  claim result.value() == @steps_supplied(price.value(), step.value(), takes_ties)
+
+  end = @supply_end(price, takes_ties)
+  count = count_down(end, step)
+  proof steps_stop_near(self, price.value(), step.value(), takes_ties, end.value(), count.value())
   takes_next = amount_of(count, step).is_less_than(@range().low)
     or (@price_of_step(count, step) is some(next) and pays(next, price, takes_ties))
   if takes_next { count.add_int(1) } else { count }
@@ -69,7 +114,82 @@ fn Curve.supply_end_in_steps(self, price: Fraction, step: Fraction, takes_ties: 
 
 // Returns the price of the step from this count to the next, or none if either is out of range.
 internal fn Curve.price_of_step(self, count: Integer, step: Fraction) -> Fraction? {
+  spec from = count.value()
+  spec size = step.value()
+
+  proved require zero().below(size)
+  claim (result is not none) == @has_step(from, size)
+  claim if result is some(price) { price.value() == @step_price(from, size) }
+
+  proof @allows_counts(from, size)
+  proof @allows_counts(from + 1, size)
   before = try @cost_at(amount_of(count, step))
   after = try @cost_at(amount_of(count.add_int(1), step))
   after.sub(before).div(step)
+}
+
+// Claims are written in terms of these definitions, which are never compiled.
+
+internal spec fn Curve.allows_in_steps(self, x: Rational, step: Rational) -> Bool {
+  @allows(x) and is_multiple(x, step)
+}
+
+internal spec fn Curve.holds_no_multiple(self, step: Rational) -> Bool {
+  every x: Rational { not @allows_in_steps(x, step) }
+}
+
+// x is an allowed multiple, and no other earns more at this price.
+spec fn Curve.earns_most_in_steps(self, x: Rational, price: Rational, step: Rational) -> Bool {
+  @allows_in_steps(x, step) and every y: Rational {
+    if @allows_in_steps(y, step) { @profit(y, price).at_most(@profit(x, price)) }
+  }
+}
+
+internal inline spec fn Curve.fewest_steps(self, step: Rational) -> Int {
+  steps_to_cover(@low(), step)
+}
+
+internal inline spec fn Curve.most_steps(self, step: Rational) -> Int {
+  steps_within(@high(), step)
+}
+
+internal spec fn Curve.takes_steps_of(self, step: Rational) -> Bool {
+  zero().below(step) and @fewest_steps(step) <= @most_steps(step)
+}
+
+// The step from this count to the next is within the range.
+internal inline spec fn Curve.has_step(self, count: Int, step: Rational) -> Bool {
+  @fewest_steps(step) <= count < @most_steps(step)
+}
+
+// The cost that the step from this count to the next adds, divided by its size.
+internal spec fn Curve.step_price(self, count: Int, step: Rational) -> Rational {
+  opaque
+  @cost(multiple(count + 1, step)).minus(@cost(multiple(count, step))).divided_by(step)
+}
+
+// The count that a source comes to if it starts at its lowest multiple, and takes each of its steps
+// that's priced below this price, or at it too if ties are taken.
+internal spec fn Curve.steps_supplied(
+  self,
+  price: Rational,
+  step: Rational,
+  takes_ties: Bool,
+) -> Int {
+  opaque
+  @steps_supplied_before(@most_steps(step), price, step, takes_ties)
+}
+
+spec fn Curve.steps_supplied_before(
+  self,
+  end: Int,
+  price: Rational,
+  step: Rational,
+  takes_ties: Bool,
+) -> Int {
+  decreases max(end - @fewest_steps(step), 0)
+
+  if end <= @fewest_steps(step) { return @fewest_steps(step) }
+  @steps_supplied_before(end - 1, price, step, takes_ties)
+    + if is_paying(@step_price(end - 1, step), price, takes_ties) { 1 } else { 0 }
 }
