@@ -1,6 +1,6 @@
 // Several sources that share one load.
 
-part sweep, step_split
+part sweep, step_search, step_split
 part proofs/pool, proofs/changes, proofs/sweep, proofs/cheapest, proofs/order
 
 import big { Integer }

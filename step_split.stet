@@ -20,24 +20,14 @@ pub fn Pool.reach_in_steps(self, step: Fraction) -> Range fails StepRefusal {
 
 // Returns the cheapest way for the sources to meet this total in steps of this size.
 pub fn Pool.split_in_steps(self, total: Fraction, step: Fraction) -> StepSplit fails StepRefusal {
-  reach = total_counts(allowed_counts(@sources, step))
-  count = count_of_total(total, reach, step)
+  count = count_of_total(total, @reach_in_steps(step), step)
 
   // At the ordinary split's price, each source supplies within a step of its ordinary amount. So
   // the search has about one step to go for each source, however small the steps are.
   guess = @curve.slope_at(total) else panic("a total that's within reach is in range")
   start = supply_in_steps(@sources, guess, step)
-  last_price: Fraction? = if reach.low.compare(count) < 0 {
-    price_of_reaching(count, start, @sources, step)
-  } else {
-    none
-  }
-
-  next_price: Fraction? = if count.compare(reach.high) < 0 {
-    price_of_reaching(count.add_int(1), start, @sources, step)
-  } else {
-    none
-  }
+  last_price = price_of_reaching(count, start, @sources, step)
+  next_price = price_of_reaching(count.add_int(1), start, @sources, step)
 
   // With neither price, no source has a choice, and any price will do.
   price = last_price else next_price else guess
@@ -69,9 +59,8 @@ fn total_counts(parts: [Counts]) -> Counts {
   }
 }
 
-fn count_of_total(total: Fraction, reach: Counts, step: Fraction) -> Integer fails StepRefusal {
-  range = reach.amounts(step)
-  if not range.has(total) { fail :out_of_reach(total, range) }
+fn count_of_total(total: Fraction, reach: Range, step: Fraction) -> Integer fails StepRefusal {
+  if not reach.has(total) { fail :out_of_reach(total, reach) }
 
   count = count_down(total, step)
   below = amount_of(count, step)
@@ -82,74 +71,10 @@ fn count_of_total(total: Fraction, reach: Counts, step: Fraction) -> Integer fai
   count
 }
 
-// The counts that earn the most at a price, for each source and for all of them together.
-data StepSupply { price: Fraction, own: List<Counts>, total: Counts }
-
-fn supply_in_steps(sources: [Curve], price: Fraction, step: Fraction) -> StepSupply {
-  own = sources.map(source => source.best_counts(price, step))
-  StepSupply { price, own, total: total_counts(own) }
-}
-
 // Each source takes its steps that are cheaper than the supply's price, and a part of its tied
 // ones.
 fn share_out_steps(supply: StepSupply, count: Integer) -> List<Integer> {
   ties = supply.own.map(counts => counts.high.sub(counts.low))
   parts = apportion(count.sub(supply.total.low), ties)
   List.filled_by(parts.size, index => supply.own[index].low.add(parts[index]))
-}
-
-// Returns the price of the step that brings the total to this count, if the cheapest go first. Any
-// start gives the same answer, but a nearer one is quicker.
-fn price_of_reaching(
-  count: Integer,
-  start: StepSupply,
-  sources: [Curve],
-  step: Fraction,
-) -> Fraction {
-  if start.total.high.compare(count) < 0 {
-    highs = start.own.map(counts => counts.high)
-    price_after_moves(sources, highs, count.sub(start.total.high), :up, step)
-  } else if count.compare(start.total.low) <= 0 {
-    lows = start.own.map(counts => counts.low)
-    price_after_moves(sources, lows, start.total.low.sub(count).add_int(1), :down, step)
-  } else {
-    start.price
-  }
-}
-
-type Direction = up | down
-
-// Moves one source at a time by one step, always where that adds the least cost or saves the most.
-// Returns the price of the last step that it takes or gives back.
-fn price_after_moves(
-  sources: [Curve],
-  take counts: List<Integer>,
-  moves: Integer,
-  direction: Direction,
-  step: Fraction,
-) -> Fraction {
-  var left = copy moves
-  var choices = Ranking(List.filled_by(sources.size, index => {
-    price_of_move(sources[index], counts[index], direction, step)
-  }))
-
-  loop {
-    best = choices.first() else panic("the moves end within reach")
-    left = left.add_int(-1)
-    if left.is_zero() {
-      return if direction is :up { best.key } else { best.key.neg() }
-    }
-
-    at = best.position
-    counts[at] = counts[at].add_int(if direction is :up { 1 } else { -1 })
-    choices.set(at, price_of_move(sources[at], counts[at], direction, step))
-  }
-}
-
-// A saving counts as a negative price. Returns none if the source can go no further.
-fn price_of_move(source: Curve, count: Integer, direction: Direction, step: Fraction) -> Fraction? {
-  match direction {
-    :up => source.price_of_step(count, step)
-    :down => (try source.price_of_step(count.add_int(-1), step)).neg()
-  }
 }
