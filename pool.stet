@@ -2,14 +2,15 @@
 
 part sweep, step_search, step_split
 part proofs/pool, proofs/changes, proofs/sweep, proofs/cheapest, proofs/order
+part proofs/step_search
 
 import big { Integer }
-import ./apportion { add_up, apportion }
+import ./apportion { add_up, apportion, numbers }
 import ./curve { Counts, Curve, Offer, Range, StepRefusal }
 import ./fraction { Fraction, values }
 import ./multiple { amount_of, count_down }
 import ./piece { Piece, is_paying }
-import ./ranking { Ranking }
+import ./ranking { Entry, Ranking }
 import ./rational as laws { Rational, sum_of, sum_of_first, zero }
 
 // `curve` gives the cheapest cost of each total that the sources can meet together.

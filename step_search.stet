@@ -6,7 +6,12 @@ part of pool
 data StepSupply { price: Fraction, own: List<Counts>, total: Counts }
 
 fn supply_in_steps(sources: [Curve], price: Fraction, step: Fraction) -> StepSupply {
+  proved require all_take_steps(sources, step.value())
+  claim result.price == price and result.is_from(sources, step.value())
+
   own = sources.map(source => source.best_counts(price, step))
+  prove low_counts(own) == counts_supplied(sources, price.value(), step.value(), false)
+  prove high_counts(own) == counts_supplied(sources, price.value(), step.value(), true)
   StepSupply { price, own, total: total_counts(own) }
 }
 
@@ -18,6 +23,10 @@ fn price_of_reaching(
   sources: [Curve],
   step: Fraction,
 ) -> Fraction? {
+  proved require start.is_from(sources, step.value())
+  claim is_price_of_reaching(result, sources, count.value(), step.value())
+
+  proof supply_is_within_reach(sources, start.price.value(), step.value())
   if start.total.high.compare(count) < 0 { return walk_to(count, start, :up, sources, step) }
   if count.compare(start.total.low) <= 0 { return walk_to(count, start, :down, sources, step) }
   start.price
@@ -37,6 +46,17 @@ fn walk_to(
   sources: [Curve],
   step: Fraction,
 ) -> Fraction? {
+  spec size = step.value()
+
+  proved require start.is_from(sources, size)
+  proved require if direction is :up {
+    start.total.high.value() < count.value()
+  } else {
+    count.value() <= start.total.low.value()
+  }
+
+  claim is_price_of_reaching(result, sources, count.value(), size)
+
   var counts = start.own.map(own => if direction is :up { own.high } else { own.low })
   var choices = Ranking(List.filled_by(sources.size, index => {
     price_of_move(sources[index], counts[index], direction, step)
@@ -44,8 +64,28 @@ fn walk_to(
 
   // The upper end of the step that's next to be taken or given back.
   var end = if direction is :up { start.total.high.add_int(1) } else { start.total.low }
+  spec var price = start.price.value()
+  proof walk_starts(sources, numbers(counts), price, size, direction is :up)
   loop {
-    best = try choices.first()
+    invariant are_best_counts(sources, numbers(counts), price, size)
+    invariant are_choices(choices, sources, numbers(counts), direction, size)
+    invariant end.value() == numbers(counts).sum() + if direction is :up { 1 } else { 0 }
+    invariant if direction is :up {
+      end.value() <= count.value()
+    } else {
+      count.value() <= end.value()
+    }
+
+    decreases max(count.value() - end.value(), end.value() - count.value())
+
+    spec before = numbers(counts)
+    best = choices.first() else {
+      proof walk_is_over(sources, before, price, size, direction, choices)
+      return none
+    }
+
+    proof best_move_sets_price(sources, before, price, size, direction, choices, best)
+    spec price = direction.signed(best.key.value())
     if end.compare(count) == 0 {
       return if direction is :up { best.key } else { best.key.neg() }
     }
@@ -54,13 +94,73 @@ fn walk_to(
     counts[at] = counts[at].add_int(direction.sign)
     choices.set(at, price_of_move(sources[at], counts[at], direction, step))
     end = end.add_int(direction.sign)
+    prove numbers(counts) == before.with_item_at(at, before[at] + direction.sign)
   }
 }
 
 // A saving counts as a negative price. Returns none if the source can go no further.
 fn price_of_move(source: Curve, count: Integer, direction: Direction, step: Fraction) -> Fraction? {
+  proved require zero().below(step.value())
+  claim is_price_of_move(result, source, count.value(), direction, step.value())
+
   match direction {
     :up => source.price_of_step(count, step)
     :down => (try source.price_of_step(count.add_int(-1), step)).neg()
   }
+}
+
+// Claims are written in terms of these definitions, which are never compiled.
+
+spec fn all_take_steps(sources: [Curve], step: Rational) -> Bool {
+  zero().below(step) and every source in sources { source.takes_steps_of(step) }
+}
+
+spec fn fewest_counts(sources: [Curve], step: Rational) -> [Int] {
+  opaque
+
+  claim result.size == sources.size
+  claim every index in 0..sources.size { result[index] == sources[index].fewest_steps(step) }
+
+  sources.map(source => source.fewest_steps(step))
+}
+
+spec fn most_counts(sources: [Curve], step: Rational) -> [Int] {
+  opaque
+
+  claim result.size == sources.size
+  claim every index in 0..sources.size { result[index] == sources[index].most_steps(step) }
+
+  sources.map(source => source.most_steps(step))
+}
+
+spec fn counts_supplied(
+  sources: [Curve],
+  price: Rational,
+  step: Rational,
+  takes_ties: Bool,
+) -> [Int] {
+  opaque
+
+  claim result.size == sources.size
+  claim every index in 0..sources.size {
+    result[index] == sources[index].steps_supplied(price, step, takes_ties)
+  }
+
+  sources.map(source => source.steps_supplied(price, step, takes_ties))
+}
+
+// The steps priced below this price come to less than the count, and those at it make up the rest.
+// There's no such price at the lowest count, or beyond the reach.
+spec fn is_price_of_reaching(
+  price: Fraction?,
+  sources: [Curve],
+  count: Int,
+  step: Rational,
+) -> Bool {
+  (price is not none)
+      == (fewest_counts(sources, step).sum() < count <= most_counts(sources, step).sum())
+    and if price is some(found) {
+      counts_supplied(sources, found.value(), step, false).sum() < count
+        and count <= counts_supplied(sources, found.value(), step, true).sum()
+    }
 }

@@ -53,10 +53,12 @@ fn allowed_counts(sources: [Curve], step: Fraction) -> List<Counts> fails StepRe
 }
 
 fn total_counts(parts: [Counts]) -> Counts {
-  Counts {
-    low: add_up(parts.map(counts => counts.low)),
-    high: add_up(parts.map(counts => counts.high)),
-  }
+  claim result.low.value() == low_counts(parts).sum()
+  claim result.high.value() == high_counts(parts).sum()
+
+  (lows, highs) = (parts.map(counts => counts.low), parts.map(counts => counts.high))
+  prove numbers(lows) == low_counts(parts) and numbers(highs) == high_counts(parts)
+  Counts { low: add_up(lows), high: add_up(highs) }
 }
 
 fn count_of_total(total: Fraction, reach: Range, step: Fraction) -> Integer fails StepRefusal {
