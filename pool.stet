@@ -2,13 +2,13 @@
 
 part sweep, step_search, step_split
 part proofs/pool, proofs/changes, proofs/sweep, proofs/cheapest, proofs/order
-part proofs/step_search
+part proofs/step_search, proofs/step_split
 
 import big { Integer }
-import ./apportion { add_up, apportion, numbers }
+import ./apportion { add_up, apportion, is_apportioned, numbers }
 import ./curve { Counts, Curve, Offer, Range, StepRefusal }
 import ./fraction { Fraction, values }
-import ./multiple { amount_of, count_down }
+import ./multiple as multiples { amount_of, count_down, is_multiple, multiple, steps_within }
 import ./piece { Piece, is_paying }
 import ./ranking { Entry, Ranking }
 import ./rational as laws { Rational, sum_of, sum_of_first, zero }

@@ -65,7 +65,7 @@ fn walk_to(
   // The upper end of the step that's next to be taken or given back.
   var end = if direction is :up { start.total.high.add_int(1) } else { start.total.low }
   spec var price = start.price.value()
-  proof walk_starts(sources, numbers(counts), price, size, direction is :up)
+  proof supplied_counts_are_best(sources, numbers(counts), price, size, direction is :up)
   loop {
     invariant are_best_counts(sources, numbers(counts), price, size)
     invariant are_choices(choices, sources, numbers(counts), direction, size)

@@ -15,15 +15,112 @@ pub data StepSplit {
 
 // Returns the lowest and highest totals that the sources can meet in steps of this size.
 pub fn Pool.reach_in_steps(self, step: Fraction) -> Range fails StepRefusal {
-  total_counts(allowed_counts(@sources, step)).amounts(step)
+  spec size = step.value()
+
+  claim never panics except ["deep recursion"]
+  claim terminates
+  claim succeeds == all_take_steps(@sources, size)
+  claim if fails refusal { is_fault_of_step(refusal, @sources, step) }
+  claim if succeeds {
+    result.low.value() == lowest_in_steps(@sources, size)
+      and result.high.value() == highest_in_steps(@sources, size)
+  }
+
+  // Both ends can be met, and no total beyond them.
+  claim if succeeds {
+    meets_in_steps(
+      @sources,
+      amounts_of(fewest_counts(@sources, size), size),
+      result.low.value(),
+      size,
+    )
+      and meets_in_steps(
+        @sources,
+        amounts_of(most_counts(@sources, size), size),
+        result.high.value(),
+        size,
+      )
+  }
+
+  claim if succeeds {
+    every shares: List<Rational> {
+      if meets_in_steps(@sources, shares, sum_of(shares), size) { result.covers(sum_of(shares)) }
+    }
+  }
+
+  allowed = allowed_counts(@sources, step)
+  proof reach_is_exact(@sources, size)
+  total_counts(allowed).amounts(step)
 }
 
 // Returns the cheapest way for the sources to meet this total in steps of this size.
 pub fn Pool.split_in_steps(self, total: Fraction, step: Fraction) -> StepSplit fails StepRefusal {
+  spec size = step.value()
+  spec steps = steps_within(total.value(), size)
+
+  claim never panics except ["deep recursion"]
+  claim terminates
+  claim succeeds == is_multiple_in_reach(total.value(), @sources, size)
+
+  // With a step size above 0, a total is only refused if there's no way to meet it.
+  claim if fails and zero().below(size) {
+    every shares: List<Rational> { not meets_in_steps(@sources, shares, total.value(), size) }
+  }
+
+  claim if fails refusal {
+    if all_take_steps(@sources, size) {
+      is_fault_of_total(
+        refusal,
+        total,
+        lowest_in_steps(@sources, size),
+        highest_in_steps(@sources, size),
+        size,
+      )
+    } else {
+      is_fault_of_step(refusal, @sources, step)
+    }
+  }
+
+  claim if succeeds {
+    meets_in_steps(@sources, values(result.shares), total.value(), size)
+  }
+
+  claim if succeeds {
+    values(result.costs) == costs(@sources, values(result.shares))
+      and result.cost.value() == cost_of(@sources, values(result.shares))
+  }
+
+  // No other multiples cost less.
+  claim if succeeds {
+    every other: List<Rational> {
+      if meets_in_steps(@sources, other, total.value(), size) {
+        result.cost.value().at_most(cost_of(@sources, other))
+      }
+    }
+  }
+
+  claim if succeeds {
+    is_price_of_reaching(result.last_price, @sources, steps, size)
+      and is_price_of_reaching(result.next_price, @sources, steps + 1, size)
+  }
+
+  claim if succeeds and result.last_price is some(last) {
+    follows_tie_rule(@sources, counts_of(values(result.shares), size), last.value(), size)
+  }
+
+  claim if succeeds {
+    suits_clearing_prices(@sources, values(result.shares), total.value(), size)
+  }
+
+  proof if zero().below(size) {
+    only_multiples_in_reach_are_met(@sources, total.value(), size)
+  }
+
   count = count_of_total(total, @reach_in_steps(step), step)
 
   // At the ordinary split's price, each source supplies within a step of its ordinary amount. So
   // the search has about one step to go for each source, however small the steps are.
+  proof reach_is_in_range(self, size)
   guess = @curve.slope_at(total) else panic("a total that's within reach is in range")
   start = supply_in_steps(@sources, guess, step)
   last_price = price_of_reaching(count, start, @sources, step)
@@ -31,20 +128,39 @@ pub fn Pool.split_in_steps(self, total: Fraction, step: Fraction) -> StepSplit f
 
   // With neither price, no source has a choice, and any price will do.
   price = last_price else next_price else guess
+  proof supply_is_within_reach(@sources, price.value(), size)
+  prove clears_in_steps(@sources, steps, price.value(), size)
   counts = share_out_steps(supply_in_steps(@sources, price, step), count)
   shares = counts.map(taken => amount_of(taken, step))
-  own_costs = List.filled_by(shares.size, index => {
-    @sources[index].cost_at(shares[index]) else panic("a source only supplies what it allows")
-  })
 
+  // Each source is at its best at one price, which is what makes the split the cheapest.
+  prove values(shares) == amounts_of(numbers(counts), size)
+  proof tie_rule_keeps_best(@sources, numbers(counts), price.value(), size)
+  proof best_counts_are_cheapest(@sources, numbers(counts), price.value(), size)
+  own_costs = costs_at(@sources, shares)
   StepSplit { shares, costs: own_costs, cost: Fraction.sum(own_costs), last_price, next_price }
 }
 
 fn allowed_counts(sources: [Curve], step: Fraction) -> List<Counts> fails StepRefusal {
+  spec size = step.value()
+
+  claim succeeds == all_take_steps(sources, size)
+  claim if fails refusal { is_fault_of_step(refusal, sources, step) }
+  claim if succeeds {
+    low_counts(result) == fewest_counts(sources, size)
+      and high_counts(result) == most_counts(sources, size)
+  }
+
   if step.is_at_most(Fraction(0)) { fail :step_not_positive(step) }
 
   var allowed = List<Counts>()
   for position, source in sources {
+    invariant allowed.size == position and every done in 0..position {
+      sources[done].takes_steps_of(size)
+        and allowed[done].low.value() == sources[done].fewest_steps(size)
+        and allowed[done].high.value() == sources[done].most_steps(size)
+    }
+
     counts = source.allowed_counts(step) else fail :no_multiple_in_source(position)
     allowed.push(counts)
   }
@@ -62,6 +178,15 @@ fn total_counts(parts: [Counts]) -> Counts {
 }
 
 fn count_of_total(total: Fraction, reach: Range, step: Fraction) -> Integer fails StepRefusal {
+  spec size = step.value()
+
+  proved require zero().below(size)
+  claim succeeds == (reach.covers(total.value()) and is_multiple(total.value(), size))
+  claim if succeeds { result.value() == steps_within(total.value(), size) }
+  claim if fails refusal {
+    is_fault_of_total(refusal, total, reach.low.value(), reach.high.value(), size)
+  }
+
   if not reach.has(total) { fail :out_of_reach(total, reach) }
 
   count = count_down(total, step)
@@ -76,7 +201,147 @@ fn count_of_total(total: Fraction, reach: Range, step: Fraction) -> Integer fail
 // Each source takes its steps that are cheaper than the supply's price, and a part of its tied
 // ones.
 fn share_out_steps(supply: StepSupply, count: Integer) -> List<Integer> {
+  spec lows = low_counts(supply.own)
+  spec highs = high_counts(supply.own)
+
+  proved require supply.total.low.value() == lows.sum()
+    and lows.sum() <= count.value() <= highs.sum()
+  proved require every index in 0..lows.size { lows[index] <= highs[index] }
+  claim numbers(result).sum() == count.value()
+    and is_apportioned_between(numbers(result), lows, highs)
+
   ties = supply.own.map(counts => counts.high.sub(counts.low))
+  prove numbers(ties) == gaps(lows, highs)
   parts = apportion(count.sub(supply.total.low), ties)
-  List.filled_by(parts.size, index => supply.own[index].low.add(parts[index]))
+  counts = List.filled_by(parts.size, index => supply.own[index].low.add(parts[index]))
+  prove numbers(parts) == gaps(lows, numbers(counts))
+  counts
+}
+
+fn costs_at(sources: [Curve], shares: [Fraction]) -> List<Fraction> {
+  proved require meets(sources, values(shares), sum_of(values(shares)))
+  claim values(result) == costs(sources, values(shares))
+
+  List.filled_by(shares.size, index => {
+    sources[index].cost_at(shares[index]) else panic("a source only supplies what it allows")
+  })
+}
+
+// The claims above are written in terms of these definitions, which are never compiled.
+
+spec fn meets_in_steps(
+  sources: [Curve],
+  shares: [Rational],
+  total: Rational,
+  step: Rational,
+) -> Bool {
+  meets(sources, shares, total) and every share in shares { is_multiple(share, step) }
+}
+
+inline spec fn lowest_in_steps(sources: [Curve], step: Rational) -> Rational {
+  multiple(fewest_counts(sources, step).sum(), step)
+}
+
+inline spec fn highest_in_steps(sources: [Curve], step: Rational) -> Rational {
+  multiple(most_counts(sources, step).sum(), step)
+}
+
+spec fn is_multiple_in_reach(total: Rational, sources: [Curve], step: Rational) -> Bool {
+  all_take_steps(sources, step)
+    and is_multiple(total, step)
+    and lowest_in_steps(sources, step).at_most(total)
+    and total.at_most(highest_in_steps(sources, step))
+}
+
+// The step size isn't above 0, or else this is the first source that holds no multiple of it.
+spec fn is_fault_of_step(refusal: StepRefusal, sources: [Curve], step: Fraction) -> Bool {
+  if step.value().at_most(zero()) { return refusal == :step_not_positive(step) }
+
+  refusal is :no_multiple_in_source(position)
+    and position < sources.size
+    and sources[position].holds_no_multiple(step.value())
+    and every earlier in 0..position { sources[earlier].takes_steps_of(step.value()) }
+}
+
+// The total is outside the reach from `low` to `high`, or else between these two multiples.
+spec fn is_fault_of_total(
+  refusal: StepRefusal,
+  total: Fraction,
+  low: Rational,
+  high: Rational,
+  step: Rational,
+) -> Bool {
+  if total.value().below(low) or high.below(total.value()) {
+    return refusal is :out_of_reach(asked, reach)
+      and asked == total
+      and reach.low.value() == low
+      and reach.high.value() == high
+  }
+
+  count = steps_within(total.value(), step)
+  refusal is :between_multiples(below, above)
+    and below.value() == multiple(count, step)
+    and above.value() == multiple(count + 1, step)
+    and below.value().below(total.value())
+    and total.value().below(above.value())
+}
+
+// Each source takes its steps that are priced below this price, and the rest are apportioned by how
+// many each has at exactly this price.
+spec fn follows_tie_rule(sources: [Curve], counts: [Int], price: Rational, step: Rational) -> Bool {
+  is_apportioned_between(
+    counts,
+    counts_supplied(sources, price, step, false),
+    counts_supplied(sources, price, step, true),
+  )
+}
+
+spec fn is_apportioned_between(counts: [Int], lows: [Int], highs: [Int]) -> Bool {
+  counts.size == lows.size
+    and highs.size == lows.size
+    and is_apportioned(gaps(lows, counts), counts.sum() - lows.sum(), gaps(lows, highs))
+}
+
+// At any price at which the sources would together choose the total, each would choose its share.
+spec fn suits_clearing_prices(
+  sources: [Curve],
+  shares: [Rational],
+  total: Rational,
+  step: Rational,
+) -> Bool {
+  every price: Rational {
+    if clears_in_steps(sources, steps_within(total, step), price, step) {
+      are_best_counts(sources, counts_of(shares, step), price, step)
+    }
+  }
+}
+
+spec fn counts_of(shares: [Rational], step: Rational) -> [Int] {
+  opaque
+
+  claim result.size == shares.size
+  claim every index in 0..shares.size { result[index] == steps_within(shares[index], step) }
+
+  shares.map(share => steps_within(share, step))
+}
+
+spec fn amounts_of(counts: [Int], step: Rational) -> [Rational] {
+  opaque
+
+  claim result.size == counts.size
+  claim every index in 0..counts.size { result[index] == multiple(counts[index], step) }
+
+  counts.map(count => multiple(count, step))
+}
+
+spec fn gaps(lows: [Int], highs: [Int]) -> [Int] {
+  opaque
+
+  require lows.size == highs.size
+  claim result.size == lows.size and result.sum() == highs.sum() - lows.sum()
+  claim every index in 0..lows.size { result[index] == highs[index] - lows[index] }
+
+  if lows.size == 0 { return [] }
+  last = lows.size - 1
+  gaps(lows[..last], highs[..last]) + [highs[last] - lows[last]]
 }

@@ -117,7 +117,7 @@ spec fn are_choices(
     }
 }
 
-proof fn walk_starts(
+proof fn supplied_counts_are_best(
   sources: [Curve],
   counts: [Int],
   price: Rational,
