@@ -2,10 +2,10 @@
 
 part sweep, step_search, step_split
 part proofs/pool, proofs/changes, proofs/sweep, proofs/cheapest, proofs/order
-part proofs/step_search, proofs/step_split
+part proofs/step_search, proofs/step_split, proofs/step_order
 
 import big { Integer }
-import ./apportion { add_up, apportion, is_apportioned, numbers }
+import ./apportion { add_up, apportion, is_apportioned, numbers, whole_part }
 import ./curve { Counts, Curve, Offer, Range, StepRefusal }
 import ./fraction { Fraction, values }
 import ./multiple as multiples { amount_of, count_down, is_multiple, multiple, steps_within }

@@ -141,6 +141,59 @@ pub fn Pool.split_in_steps(self, total: Fraction, step: Fraction) -> StepSplit f
   StepSplit { shares, costs: own_costs, cost: Fraction.sum(own_costs), last_price, next_price }
 }
 
+// One total's next price is the last price of the total a step above it, and is what the cheapest
+// cost rises by between them, divided by the step size.
+pub proof fn step_prices_are_cost_changes(
+  pool: Pool,
+  less: Fraction,
+  more: Fraction,
+  step: Fraction,
+) {
+  require more.value() == less.value().plus(step.value())
+  require is_multiple_in_reach(less.value(), pool.sources, step.value())
+  require is_multiple_in_reach(more.value(), pool.sources, step.value())
+  claim are_a_step_apart(
+    pool.split_in_steps(less, step),
+    pool.split_in_steps(more, step),
+    step,
+  ) by {
+    (lower, upper) = (pool.split_in_steps(less, step), pool.split_in_steps(more, step))
+    one_price_lies_between(pool.sources, lower, upper, less.value(), more.value(), step)
+  }
+}
+
+// Another order of the sources gets a split too, with the same cost and prices.
+pub proof fn step_costs_ignore_order(a: Pool, b: Pool, total: Fraction, step: Fraction) {
+  require is_permutation(a.sources, b.sources)
+  require is_multiple_in_reach(total.value(), a.sources, step.value())
+  claim have_same_cost_and_prices(a.split_in_steps(total, step), b.split_in_steps(total, step)) by {
+    reach_ignores_order(a.sources, b.sources, step.value())
+    (first, second) = (a.split_in_steps(total, step), b.split_in_steps(total, step))
+    same_sources_same_prices(a.sources, b.sources, first, second, total.value(), step.value())
+  }
+}
+
+// Wherever a source is listed, its share is at most a step more than anywhere else.
+pub proof fn order_moves_a_share_by_a_step(
+  a: Pool,
+  b: Pool,
+  total: Fraction,
+  step: Fraction,
+  i: Int,
+  j: Int,
+) {
+  require is_permutation(a.sources, b.sources), 0 <= i < a.sources.size, 0 <= j < b.sources.size
+  require a.sources[i] == b.sources[j]
+  require is_multiple_in_reach(total.value(), a.sources, step.value())
+  claim a.split_in_steps(total, step).shares[i]
+      .value()
+      .at_most(b.split_in_steps(total, step).shares[j].value().plus(step.value())) by {
+    reach_ignores_order(a.sources, b.sources, step.value())
+    (first, second) = (a.split_in_steps(total, step), b.split_in_steps(total, step))
+    same_source_near_share(a.sources, b.sources, first, second, total.value(), step.value(), i, j)
+  }
+}
+
 fn allowed_counts(sources: [Curve], step: Fraction) -> List<Counts> fails StepRefusal {
   spec size = step.value()
 
@@ -251,6 +304,16 @@ spec fn is_multiple_in_reach(total: Rational, sources: [Curve], step: Rational) 
     and is_multiple(total, step)
     and lowest_in_steps(sources, step).at_most(total)
     and total.at_most(highest_in_steps(sources, step))
+}
+
+spec fn are_a_step_apart(lower: StepSplit, upper: StepSplit, step: Fraction) -> Bool {
+  lower.next_price == upper.last_price
+    and upper.last_price is some(price)
+    and price.value().times(step.value()) == upper.cost.value().minus(lower.cost.value())
+}
+
+spec fn have_same_cost_and_prices(a: StepSplit, b: StepSplit) -> Bool {
+  a.cost == b.cost and a.last_price == b.last_price and a.next_price == b.next_price
 }
 
 // The step size isn't above 0, or else this is the first source that holds no multiple of it.
