@@ -72,12 +72,7 @@ pub fn add_up(terms: [Integer]) -> Integer {
   claim result.value() == numbers(terms).sum()
 
   var total = Integer.from_int(0)
-  for index, term in terms {
-    invariant total.value() == numbers(terms)[..index].sum()
-
-    total = total.add(term)
-  }
-
+  for term in terms { total = total.add(term) }
   total
 }
 

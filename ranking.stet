@@ -28,8 +28,6 @@ pub fn Ranking.new(keys: [Fraction?]) -> Ranking {
   }
 
   for node in reverse 1..keys.size {
-    invariant nodes.size == 2 * keys.size
-    invariant every position, key in keys { is_entry(nodes[keys.size + position], position, key) }
     invariant every done in node..keys.size { is_played(nodes, done) }
 
     nodes[node] = winner(nodes[2 * node], nodes[2 * node + 1])
@@ -65,15 +63,6 @@ pub fn Ranking.set(edit self, position: Size, key: Fraction?) {
   var node = @nodes.size / 2 + position
   @nodes[node] = entry_of(position, key)
   while node > 1 {
-    invariant @nodes.size == old @nodes.size and 1 <= node < @nodes.size
-    invariant every leaf in @nodes.size / 2..@nodes.size {
-      if leaf == @nodes.size / 2 + position {
-        is_entry(@nodes[leaf], position, key)
-      } else {
-        @nodes[leaf] == old @nodes[leaf]
-      }
-    }
-
     // Only the match that this node plays in is out of date.
     invariant every other in 1..@nodes.size / 2 { other == node / 2 or is_played(@nodes, other) }
 

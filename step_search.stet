@@ -67,6 +67,7 @@ fn walk_to(
   spec var price = start.price.value()
   proof supplied_counts_are_best(sources, numbers(counts), price, size, direction is :up)
   loop {
+    // Every source is at its best at the price of the latest move.
     invariant are_best_counts(sources, numbers(counts), price, size)
     invariant are_choices(choices, sources, numbers(counts), direction, size)
     invariant end.value() == numbers(counts).sum() + if direction is :up { 1 } else { 0 }

@@ -121,8 +121,6 @@ internal fn Curve.price_of_step(self, count: Integer, step: Fraction) -> Fractio
   claim (result is not none) == @has_step(from, size)
   claim if result is some(price) { price.value() == @step_price(from, size) }
 
-  proof @allows_counts(from, size)
-  proof @allows_counts(from + 1, size)
   before = try @cost_at(amount_of(count, step))
   after = try @cost_at(amount_of(count.add_int(1), step))
   after.sub(before).div(step)

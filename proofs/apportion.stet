@@ -23,18 +23,12 @@ proof fn scaled_sums_compare(a: [Int], x: Int, b: [Int], y: Int) {
 proof fn nothing_is_apportioned(parts: [Int], sizes: [Int]) {
   require can_hold(sizes, 0), parts.size == sizes.size, every part in parts { part == 0 }
   claim is_apportioned(parts, 0, sizes)
-
-  prove every size in sizes { whole_part(0, size, sizes.sum()) == 0 }
 }
 
 proof fn whole_parts_fit(parts: [Int], count: Int, sizes: [Int]) {
   require can_hold(sizes, count), count > 0, parts.size == sizes.size
   require every index, size in sizes { parts[index] == whole_part(count, size, sizes.sum()) }
   claim parts.sum() <= count
-
-  prove every index in 0..sizes.size { parts[index] * sizes.sum() <= sizes[index] * count } by {
-    portion_is_within(count, sizes[index], sizes.sum())
-  }
 
   scaled_sums_compare(parts, sizes.sum(), sizes, count)
 }
@@ -86,7 +80,6 @@ proof fn short_one_is_waiting(parts: [Int], count: Int, sizes: [Int], waiting: R
   claim waiting.key(at) is not none and remainder(count, sizes[at], sizes.sum()) > 0
 
   portion_is_within(count, sizes[at], sizes.sum())
-  prove is_accounted_for(parts[at], count, sizes[at], sizes.sum(), waiting.key(at))
 }
 
 proof fn one_is_given(
@@ -128,18 +121,10 @@ proof fn one_is_given(
   }
 
   short_one_is_waiting(before, count, sizes, was_waiting)
-  prove rest > 0
 }
 
 proof fn all_are_given(parts: [Int], count: Int, sizes: [Int], waiting: Ranking) {
   require can_hold(sizes, count), count > 0, parts.sum() == count
   require is_under_way(parts, count, sizes, waiting)
   claim is_apportioned(parts, count, sizes)
-
-  prove every index, size in sizes {
-    0 <= parts[index] <= size and 0 <= parts[index] - whole_part(count, size, sizes.sum()) <= 1
-  } by {
-    portion_is_within(count, size, sizes.sum())
-    prove is_accounted_for(parts[index], count, size, sizes.sum(), waiting.key(index))
-  }
 }

@@ -23,9 +23,6 @@ pub proof fn multiples_are_in_order(j: Int, k: Int, step: Rational) {
   claim if zero().below(step) { multiple(j, step).at_most(multiple(k, step)) == (j <= k) }
 
   multiple_is_ratio(j, step)
-  multiple_is_ratio(k, step)
-  laws.ratio_is(step, step.top, step.bottom)
-  laws.ratio_order(step.top, step.bottom, 0, 1)
   laws.same_bottom(j * step.top, k * step.top, step.bottom)
 }
 
@@ -33,8 +30,6 @@ pub proof fn multiples_add(j: Int, k: Int, step: Rational) {
   claim multiple(j, step).plus(multiple(k, step)) == multiple(j + k, step)
 
   multiple_is_ratio(j, step)
-  multiple_is_ratio(k, step)
-  multiple_is_ratio(j + k, step)
   laws.same_bottom(j * step.top, k * step.top, step.bottom)
 }
 

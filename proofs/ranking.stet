@@ -37,7 +37,6 @@ proof fn winner_is_an_entry(ranking: Ranking, node: Int) {
   }
 
   if node < ranking.size() {
-    prove is_played(ranking.nodes, node)
     winner_is_an_entry(ranking, 2 * node)
     winner_is_an_entry(ranking, 2 * node + 1)
   }
@@ -48,9 +47,5 @@ proof fn winner_beats_all(ranking: Ranking, node: Int) {
   decreases node
   claim beats(ranking.nodes[1], ranking.nodes[node])
 
-  if node > 1 {
-    winner_beats_all(ranking, node / 2)
-    prove is_played(ranking.nodes, node / 2)
-    prove beats(ranking.nodes[node / 2], ranking.nodes[node])
-  }
+  if node > 1 { winner_beats_all(ranking, node / 2) }
 }

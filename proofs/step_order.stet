@@ -79,7 +79,6 @@ proof fn one_price_lies_between(
   multiples.next_multiple(count, size)
   multiples.multiple_has_its_count(count + 1, size)
   step_has_one_price(sources, lower.next_price, upper.last_price, count + 1, size)
-  prove upper.last_price is not none
   if upper.last_price is some(price) {
     split_costs_the_floor(sources, lower, less, price.value(), size)
     split_costs_the_floor(sources, upper, more, price.value(), size)
@@ -92,21 +91,11 @@ proof fn one_price_lies_between(
   }
 }
 
-proof fn counts_ignore_order(a: [Curve], b: [Curve], count: fn(Curve) -> Int) {
-  require is_permutation(a, b)
-  claim a.map(count).sum() == b.map(count).sum()
-
-  permutation_map(a, b, count)
-}
-
 proof fn reach_ignores_order(a: [Curve], b: [Curve], step: Rational) {
   require is_permutation(a, b), all_take_steps(a, step)
   claim all_take_steps(b, step)
   claim fewest_counts(a, step).sum() == fewest_counts(b, step).sum()
   claim most_counts(a, step).sum() == most_counts(b, step).sum()
-
-  counts_ignore_order(a, b, source => source.fewest_steps(step))
-  counts_ignore_order(a, b, source => source.most_steps(step))
 }
 
 proof fn step_supply_ignores_order(a: [Curve], b: [Curve], price: Rational, step: Rational) {
@@ -115,8 +104,6 @@ proof fn step_supply_ignores_order(a: [Curve], b: [Curve], price: Rational, step
   claim counts_supplied(a, price, step, true).sum() == counts_supplied(b, price, step, true).sum()
   claim sum_of(best_profits(a, price, step)) == sum_of(best_profits(b, price, step))
 
-  counts_ignore_order(a, b, source => source.steps_supplied(price, step, false))
-  counts_ignore_order(a, b, source => source.steps_supplied(price, step, true))
   terms_ignore_order(a, b, source => source.best_profit(price, step))
 }
 
@@ -153,9 +140,6 @@ proof fn count_is_near_portion(counts: [Int], lows: [Int], highs: [Int], at: Int
   spec part = whole_part(counts.sum() - lows.sum(), highs[at] - lows[at], highs.sum() - lows.sum())
 
   claim 0 <= counts[at] - lows[at] - part <= 1
-
-  prove gaps(lows, highs)[at] == highs[at] - lows[at]
-    and gaps(lows, counts)[at] == counts[at] - lows[at]
 }
 
 proof fn same_source_near_share(

@@ -65,10 +65,6 @@ proof fn supply_is_within_reach(sources: [Curve], price: Rational, step: Rationa
   } by {
     sources[index].steps_supplied_never_fall(price, price, step)
   }
-
-  counts_are_in_order(fewest, lows)
-  counts_are_in_order(lows, highs)
-  counts_are_in_order(highs, most)
 }
 
 proof fn best_counts_clear(sources: [Curve], counts: [Int], price: Rational, step: Rational) {
@@ -78,7 +74,6 @@ proof fn best_counts_clear(sources: [Curve], counts: [Int], price: Rational, ste
 
   supply_is_within_reach(sources, price, step)
   counts_are_in_order(counts_supplied(sources, price, step, false), counts)
-  counts_are_in_order(counts, counts_supplied(sources, price, step, true))
 }
 
 spec fn Direction.signed(self, price: Rational) -> Rational {
@@ -156,7 +151,6 @@ proof fn walk_is_over(
 
   prove every index in 0..sources.size { counts[index] == ends[index] } by {
     sources[index].steps_supplied_never_fall(price, price, step)
-    prove is_price_of_move(choices.key(index), sources[index], counts[index], direction, step)
   }
 }
 
@@ -243,7 +237,6 @@ proof fn best_move_sets_price(
   claim end <= counts_supplied(sources, later, step, true).sum()
 
   own = sources[at].step_price(direction.step_from(counts[at]), step)
-  prove is_price_of_move(choices.key(at), sources[at], counts[at], direction, step)
   signs_cancel(direction, own, own)
   prove later == own and direction.signed(later) == best.key.value()
   move_stays_best(sources[at], counts[at], price, step, direction)

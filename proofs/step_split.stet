@@ -35,7 +35,6 @@ proof fn allowed_counts_meet(sources: [Curve], counts: [Int], step: Rational) {
       and is_multiple(shares[index], step)
       and counts_of(shares, step)[index] == counts[index]
   } by {
-    sources[index].allows_counts(counts[index], step)
     multiples.multiple_has_its_count(counts[index], step)
   }
 }
@@ -64,7 +63,6 @@ proof fn met_total_is_in_reach(
 
   laws.same_sum(shares, amounts_of(counts, step))
   amounts_add_up(counts, step, counts.size)
-  multiples.multiple_has_its_count(counts.sum(), step)
   counts_are_in_order(fewest_counts(sources, step), counts)
   counts_are_in_order(counts, most_counts(sources, step))
 }
@@ -109,20 +107,11 @@ proof fn reach_is_in_range(pool: Pool, step: Rational) {
 
   reach_is_exact(pool.sources, step)
   met_total_is_allowed(pool, amounts_of(fewest_counts(pool.sources, step), step), low)
-  met_total_is_allowed(pool, amounts_of(most_counts(pool.sources, step), step), high)
 }
 
 proof fn tie_rule_keeps_best(sources: [Curve], counts: [Int], price: Rational, step: Rational) {
   require follows_tie_rule(sources, counts, price, step)
   claim are_best_counts(sources, counts, price, step)
-
-  lows = counts_supplied(sources, price, step, false)
-  highs = counts_supplied(sources, price, step, true)
-  prove every index in 0..sources.size {
-    sources[index].is_best_count(counts[index], price, step)
-  } by {
-    prove 0 <= gaps(lows, counts)[index] <= gaps(lows, highs)[index]
-  }
 }
 
 spec fn best_profits(sources: [Curve], price: Rational, step: Rational) -> [Rational] {
@@ -218,8 +207,6 @@ proof fn pool_supply_never_falls(
   prove every index in 0..sources.size { less[index] <= more[index] } by {
     sources[index].steps_supplied_never_fall(cheap, dear, step)
   }
-
-  counts_are_in_order(less, more)
 }
 
 // Two prices can only clear the same count if no step is priced between them.
@@ -270,7 +257,6 @@ proof fn best_counts_are_cheapest(
   }
 
   allowed_counts_meet(sources, counts, step)
-  multiples.multiple_has_its_count(counts.sum(), step)
   prove every other: Rational {
     if clears_in_steps(sources, counts.sum(), other, step) {
       are_best_counts(sources, counts, other, step)

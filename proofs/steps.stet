@@ -48,8 +48,6 @@ proof fn step_is_between_slopes(curve: Curve, count: Int, step: Rational) {
   claim curve.allows(x) and curve.slope(x).at_most(curve.step_price(count, step))
   claim curve.allows(y) and curve.step_price(count, step).at_most(curve.slope(y))
 
-  curve.allows_counts(count, step)
-  curve.allows_counts(count + 1, step)
   curve.earns_most_at_slope(x)
   curve.earns_most_at_slope(y)
   step_breaks_even(curve, count, step, curve.slope(x))
@@ -78,6 +76,8 @@ proof fn paying_steps_come_first(
     if end - 1 > curve.fewest_steps(step) {
       step_is_between_slopes(curve, end - 2, step)
       step_is_between_slopes(curve, end - 1, step)
+
+      // The slope where the two steps meet lies between their prices.
       prove curve.step_price(end - 2, step).at_most(curve.step_price(end - 1, step))
     }
   }
@@ -139,8 +139,6 @@ proof fn slope_sides_with_end(
   }
 
   curve.earns_most_at_slope(x)
-  prove beats(curve, price, takes_ties, end, x)
-  prove curve.profit(end, slope).at_most(curve.profit(x, slope))
   if price.below(slope) {
     laws.dearer_buys_more(end, x, curve.cost(end), curve.cost(x), price, slope)
   }
@@ -173,7 +171,6 @@ proof fn step_sides_with_end(
   step_breaks_even(curve, count, step, price)
   slope_sides_with_end(curve, price, takes_ties, end, x)
   slope_sides_with_end(curve, price, takes_ties, end, y)
-  prove x.below(y)
   prove beats(curve, price, takes_ties, end, x) and beats(curve, price, takes_ties, end, y)
 }
 
@@ -194,7 +191,6 @@ proof fn steps_stop_near(
   claim curve.steps_supplied(price, step, takes_ties) == if takes_next { count + 1 } else { count }
 
   prove curve.fewest_steps(step) - 1 <= count <= curve.most_steps(step)
-  prove multiple(count, step).below(curve.low()) == (count < curve.fewest_steps(step))
   curve.supplies_paying_step(count - 1, price, step, takes_ties)
   curve.supplies_paying_step(count, price, step, takes_ties)
   curve.supplies_paying_step(count + 1, price, step, takes_ties)
@@ -251,7 +247,6 @@ internal proof fn Curve.multiple_earns_no_more(self, x: Rational, price: Rationa
   claim (@profit(x, price) == @best_profit(price, step))
     == @is_best_count(steps_within(x, step), price, step)
 
-  @allows_counts(steps_within(x, step), step)
   @best_counts_earn_most(steps_within(x, step), price, step)
 }
 
@@ -261,8 +256,6 @@ internal proof fn Curve.best_count_is_allowed(self, count: Int, price: Rational,
   claim @profit(multiple(count, step), price) == @best_profit(price, step)
 
   @steps_supplied_never_fall(price, price, step)
-  @allows_counts(count, step)
-  multiples.multiple_has_its_count(count, step)
   @best_counts_earn_most(count, price, step)
 }
 
@@ -298,6 +291,4 @@ proof fn best_multiples_lie_between(curve: Curve, price: Rational, step: Rationa
   }
 
   curve.steps_supplied_never_fall(price, price, step)
-  best_count_earns_most(curve, fewest, price, step)
-  best_count_earns_most(curve, most, price, step)
 }
