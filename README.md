@@ -88,12 +88,21 @@ The three calls fail with a `StepRefusal`, which prints as plain words. It's the
 Adding curves one after another slows down in the same way. With 20 points from floats in each, 100 curves took 0.3 s, and 400 took 16 s.
 
 ## What's proved
-**Pools**
+**Pools and the ordinary split**
 - A pool keeps the sources that it's given. Its curve allows exactly the totals that they can meet, and gives the cheapest cost of each.
 - The pooled curve is the same in any order of the sources, and the same if some of them are replaced by their own pooled curve.
 - A total gets a split if the sources can meet it. Otherwise it's refused, with the range that they can meet.
 - A split's shares add up exactly to the total, and each is within its source's range. Its `cost` is what those shares cost and what the pooled curve says, and no other way of meeting the total costs less.
 - A split's `price` is the pooled curve's slope at the total, and each share earns its source the most at that price. Tied sources each take the same part of their tied stretch, and a source gets the same share wherever it's listed.
+
+**Steps**
+- A split's shares are whole multiples of the step size, each within its source's range, and add up exactly to the total. Its `costs` are what each source's curve says, its `cost` is their sum, and no other such shares cost less.
+- Every multiple within reach gets a split. Both ends of the reach can be met in steps, and no total beyond them.
+- A total's next price is the last price of the total a step above it, and is what the cheapest cost rises by between them, divided by the step size. Only the lowest total has no last price, and only the highest no next one.
+- The shares follow the rule for ties that's given above.
+- Listing the sources in another order changes neither the whole cost nor the prices, and moves no source's share by more than one step.
+- `supply_in_steps` returns the lowest and highest of the allowed multiples that earn the most, and every multiple between them earns as much.
+- A call is refused only for a reason in the table above. It gives the first that applies, with the right numbers.
 
 **Curves**
 - No curve's slope ever falls. Two curves are `==` exactly if they allow the same amounts at the same costs.
@@ -110,15 +119,14 @@ Adding curves one after another slows down in the same way. With 20 points from 
 - Adding, subtracting, multiplying, dividing and comparing fractions is exact.
 - Every fraction is in its lowest terms, so two are `==` exactly if they're the same number.
 
-**No panics.** Making a curve or a pool, `cost_at`, `slope_at`, `supply_at`, `supply`, `add` and `split` always end, and never panic. The `panic` calls in them are proved to be unreachable.
+**No panics.** Making a curve or a pool, `cost_at`, `slope_at`, `supply_at`, `supply`, `add`, `split` and the three calls in steps always end, and never panic. The `panic` calls in them are proved to be unreachable.
 
 **Where the proofs stop.** They assume that memory doesn't run out, nor the stack in `big`'s recursive multiplication and division, and they say nothing about speed. They rely on the claims of `big` and std, which are proved separately. They start from fractions, so they don't cover getting a number in from text or a float, or out again. Dividing a fraction by 0, or giving it 0 as a denominator, is checked at run time, and panics.
 
 ## What's only tested
 - Reading, printing and rounding fractions, literals such as `"2.5"`, and converting to and from floats.
 - The words of a refusal, and which one is given if a piece or an offer has two faults.
-- How much work a call takes when its numbers are long, which test/work.sh counts.
-- Everything about steps.
+- How much work a call takes when its numbers are long or its steps are many, which test/work.sh counts.
 - The demo, and the example above, which test/readme.sh runs.
 
-The tests also check the proved rules in other ways, in case a claim is itself wrong. Generated curves are compared with the area under their slope, and generated pools with a search over pairs of pieces.
+The tests also check the proved rules in other ways, in case a claim is itself wrong. Generated curves are compared with the area under their slope, and generated pools with a search over pairs of pieces. Splits in steps are compared with a search over every way to meet each total, and with a list of every step.
