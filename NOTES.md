@@ -1,7 +1,9 @@
 # Notes
 
 ## Open questions about the spec
-None. The owner settled the earlier ones as the package had them, and they're now under "Other rules".
+**Should a charge that makes the slope fall be refused?** The ticket says that any curve can be charged, and that the result is an ordinary curve with exactly the old cost plus the charge. But the slope drops where a positive rate's band ends, and where a rebate's band starts. With a rate of 2 from 20 to 50, the engine's slope would go from 7 to 5 at 50. No ordinary curve has those costs, and splits rely on that.
+
+Rule 5 outranks the ticket, so just those charges are refused, as `:slope_falls` at that edge of the band. None of the ticket's cases is one. To allow them, the package would need curves that aren't convex, or else costs that aren't exact.
 
 ## Rules that always hold
 1. The shares add up exactly to the total that I asked for, and no source gets an amount outside its range.
@@ -12,10 +14,11 @@ None. The owner settled the earlier ones as the package had them, and they're no
 6. The amounts that a curve supplies at a price are those that earn the most at that price.
 7. The sum of two curves costs what the two cost together, at every amount that both allow.
 8. Equal numbers are `==`, and so are curves with the same costs, however they were written.
-9. No description of a curve, list of sources, total or step size makes the package panic.
+9. No description of a curve, list of sources, total, step size or charge makes the package panic.
 10. In a split in steps, the shares are whole multiples of the step size, each within its source's range, and add up exactly to my total.
 11. No other such shares cost less, and every multiple within reach gets a split.
 12. Listing the sources in another order changes neither the whole cost nor the prices of a split in steps, and moves no source's share by more than one step.
+13. A charged curve allows the same amounts as the old one, and at each of them costs exactly the old cost plus the charge.
 
 ## Other rules
 - In the ordinary split, amounts divide freely, and tied sources each take the same part of the stretch over which they're tied.
@@ -41,3 +44,9 @@ None. The owner settled the earlier ones as the package had them, and they're no
 - A curve supplies the lowest and highest of its allowed multiples that earn the most at a price.
 - The first refusal that applies is given: a step size that isn't above 0, the first source with no multiple, a total out of reach, a total that isn't a multiple. Reach and supply only have the first two.
 - Ranges may hold 10^15 steps, and the answer still comes at once. A pool of 1,000 generators with five-digit terms splits in under a second, in steps of 0.1 or 0.000001.
+
+### Charges
+- A charge is a rate, which may be negative, on a band from a start to an end. An amount pays the rate on the part of the band that lies between 0 and it, even outside the curve's range. Below 0 the sign turns over, and 0 is never charged.
+- A rate of 0, or a band that ends where it starts, changes nothing. A band that ends below its start is refused as out of order at its start, whatever the rate.
+- A charge's drop in slope is allowed at or beyond an end of the range, and at a corner where the curve's own slope rises by at least as much.
+- Each charge is judged on the curve that it's put on. So for rising tiers, such as 2 from 60 to 80 and 3 from 80 on, put the highest tier on first.
