@@ -2,6 +2,7 @@
 // before.
 
 part add
+part join
 part supply
 part steps
 part meaning

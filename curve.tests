@@ -162,3 +162,20 @@ test "a drop in slope is refused at whichever corner it's at" (sketch: Sketch) {
     expect refusal_of(tilted) == :slope_falls(amount)
   }
 }
+
+test "two curves are joined end to end, unless the slope falls where they meet" {
+  first = Curve([ramp("0", "10")])
+  steeper = Piece { start: "10", end: "20", constant: "-10", linear: "3" }
+  expect first.join(Curve([steeper])) == Curve([ramp("0", "10"), steeper])
+  expect first.join(Curve([ramp("10", "20")])) == Curve([ramp("0", "20")])
+
+  flatter = Piece { start: "10", end: "20", constant: "10", linear: "1" }
+  expect first.join(Curve([flatter])) fails refusal and refusal == :slope_falls("10")
+}
+
+test "joining a curve to one of its own ends changes nothing" (sketch: Sketch) {
+  curve = sketch.curve()
+  (low, high) = (curve.range().low, curve.range().high)
+  expect Curve.fixed(low, sketch.cost_at(low)).join(curve) == curve
+  expect curve.join(Curve.fixed(high, sketch.cost_at(high))) == curve
+}
