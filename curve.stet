@@ -2,7 +2,7 @@
 // before.
 
 part add
-part join
+part join, charge
 part supply
 part steps
 part meaning
