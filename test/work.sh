@@ -45,6 +45,9 @@ is_linear 'var a = curve_with(long), b = curve_with(short)' 'a.add(b)'
 is_linear 'var curve = curve_with(short)' 'curve.slope_at(long)'
 is_linear 'var curve = curve_with(short)' 'curve.supply_at(long)'
 
+# A charge looks up the cost at the end of the range, and the rest only meets its short numbers.
+is_linear 'var curve = curve_with(long)' 'curve.with_charge(short, "-1", "3")' 'curve.cost_at("2")'
+
 # A split's cost squares the total. Apart from that one number, each source only meets a long price,
 # or a long part of a tie.
 is_linear 'var curved = Pool(generators(20)), total = long.add("3000")' \
@@ -55,6 +58,7 @@ is_linear 'var tied = Pool(tariffs(5) + tariffs(5)), total = long.add("3000")' \
 at_most 1000000000 'var curves = tariffs(100)' 'added_up(curves)'
 at_most 200000000 'var sources = generators(100)' 'Pool(sources)'
 at_most 20000000 'var pool = Pool(generators(100))' 'pool.split("20000")'
+at_most 20000000 'var pool = Pool(generators(100))' 'pool.curve.with_charge("2", "20000", "1e6")'
 
 # A split in steps goes by the number of sources, and not by the number of steps.
 for step in 0.1 0.000001 1e-15; do
