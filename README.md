@@ -23,6 +23,16 @@ fn main() {
   Console.print("{split.cost.to_fixed(2)} in all, at {split.price}")  // 516.67 in all, at 6
   Console.print("{pool.curve.supply_at("5").low}")  // 90
 
+  // Overtime adds 2 to each of the engine's units beyond 60.
+  tired = engine.with_charge("2", start: "60", end: "200")
+  relieved = Pool([tired, grid]).split("120")
+  Console.print("{relieved.shares} cost {relieved.cost}")  // [60, 60] cost 518
+
+  // If it stopped again at 80, the units after that would be cheaper than those before.
+  _ = engine.with_charge("2", start: "60", end: "80") catch refusal {
+    Console.print("{refusal}")  // the slope falls at 80
+  }
+
   // If the sources only take whole multiples of 10, the shares still add up.
   stepped = pool.split_in_steps("120", step: "10")
   Console.print("{stepped.shares} cost {stepped.costs}")  // [70, 50] cost [337, 180]
@@ -52,6 +62,7 @@ demo/main.stet is a longer example, with three power plants. Build it with `stet
 | `curve.supply_at(price)` | The amounts, from `low` to `high`, that earn the most at a price. The two differ only if the price is the slope of a straight piece. |
 | `curve.supply()` | The whole curve turned around, as offers. `Curve.of_supply` turns it back. |
 | `curve.add(other)` | Both costs for the same amount, or none if the curves have no amount in common. |
+| `curve.with_charge(rate, start, end)` | A new curve, in which each unit in the band from `start` to `end` costs `rate` more. |
 | `Pool(curves).curve` | The cheapest cost for every total. It's an ordinary curve, so it can be a source in a larger pool. |
 | `pool.split(total)` | The `shares` in the sources' order, their `cost`, and the marginal `price`. It fails with `OutOfRange` if the sources can't meet the total. |
 | `pool.split_in_steps(total, step)` | The cheapest `shares` that are whole multiples of `step`, each source's own cost in `costs`, their sum as `cost`, and the `last_price` and `next_price`. |
@@ -59,6 +70,10 @@ demo/main.stet is a longer example, with three power plants. Build it with `stet
 | `curve.supply_in_steps(price, step)` | The lowest and highest of the curve's allowed multiples that earn the most at a price. |
 
 A description that isn't a convex curve fails with a `Refusal`, which gives its first fault and the amount where it is: `:slope_falls(amount)`, `:cost_jumps(amount)`, `:gap_or_overlap(amount)` or `:out_of_order(amount)`, or else `:empty`. Two curves are `==` if they allow the same amounts at the same costs.
+
+**Charges.** A rate is any number, and a negative one is a rebate. An amount pays it on the part of the band that lies between 0 and that amount, even where that's outside the curve's range. Below 0, units count as negative, so the sign turns over. A charge fails with a `Refusal` in two cases:
+- `:out_of_order(start)`, if the band ends below its start.
+- `:slope_falls(edge)`, if the charged curve wouldn't be convex. The slope drops where a positive rate's band ends, and where a rebate's starts. So that edge has to be at or beyond an end of the range, or at a corner where the slope rises by at least as much. For rising tiers, put the highest on first.
 
 **Steps.** A step size is any number above 0, and a source may take the multiples of it, counted from 0, that lie in its range. A step's price is the cost that it adds, divided by its size. `last_price` is what the cheapest split of one step less would save, and `next_price` what that of one step more would add, each divided by the step size. They're none at the lowest and the highest total.
 
@@ -76,7 +91,7 @@ The three calls fail with a `StepRefusal`, which prints as plain words. It's the
 
 **Numbers.** Where a `Fraction` is expected, write a literal such as `"2.5"` or `"100/3"`. At run time, use `Fraction(5)`, `Fraction(100, 3)`, `Fraction.read(text)` or `Fraction.from_float(x)`. A fraction has `add`, `sub`, `mul`, `div`, `compare`, `to_fixed(places)` and `to_float()`, and prints exactly.
 
-**Speed.** Pooling takes one sort and one pass, and a split one pass over the sources. A split in steps takes a few passes, however many steps the ranges hold. But exact numbers get longer as more different quadratic terms overlap, so twice as many such sources take five to eight times as long to pool. Terms with few digits are much quicker than floats, which have up to 17.
+**Speed.** Pooling takes one sort and one pass, and a split one pass over the sources. A split in steps takes a few passes, however many steps the ranges hold, and a charge a few passes over the curve's pieces. But exact numbers get longer as more different quadratic terms overlap, so twice as many such sources take five to eight times as long to pool. Terms with few digits are much quicker than floats, which have up to 17.
 
 | Sources, all different | Pooling | One split | One in steps |
 |-|-|-|-|
