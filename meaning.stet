@@ -10,6 +10,9 @@ internal spec fn Curve.allows(self, x: Rational) -> Bool {
   @low().at_most(x) and x.at_most(@high())
 }
 
+// The curve allows amounts on both sides of x.
+spec fn Curve.crosses(self, x: Rational) -> Bool { @low().below(x) and x.below(@high()) }
+
 internal spec fn Curve.cost(self, x: Rational) -> Rational {
   opaque
   @pieces[piece_at(@pieces, x)].cost(x)

@@ -20,7 +20,7 @@ proof fn width_of_range(curve: Curve) {
 }
 
 proof fn overlapping_pieces_share_formula(a: Curve, b: Curve, i: Int, j: Int) {
-  require a.costs_the_same_as(b), 0 <= i < a.pieces.size, 0 <= j < b.pieces.size
+  require a.matches(b), 0 <= i < a.pieces.size, 0 <= j < b.pieces.size
 
   spec x = a.pieces[i].start.value().max(b.pieces[j].start.value())
   spec z = a.pieces[i].end.value().min(b.pieces[j].end.value())
