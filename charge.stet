@@ -11,30 +11,75 @@ type Charge { rate: Fraction, start: Fraction, end: Fraction }
 // that's refused, unless the curve has a corner there that makes up for it.
 pub fn Curve.with_charge(self, rate: Fraction, start: Fraction, end: Fraction) -> Curve
     fails Refusal {
+  spec asked = Charge { rate, start, end }
+
+  claim never panics except ["deep recursion"]
+  claim terminates
+  claim if succeeds {
+    asked.is_in_order()
+      and result.low() == @low()
+      and result.high() == @high()
+      and result.includes(asked, self)
+  }
+
+  claim if fails refusal {
+    if asked.is_in_order() {
+      refusal is :slope_falls(at)
+        and (at.value() == start.value() or at.value() == end.value())
+        and @cannot_take(asked, at.value())
+    } else {
+      refusal == :out_of_order(start)
+    }
+  }
+
   if end.is_less_than(start) { fail :out_of_order(start) }
 
   charge = Charge { rate, start, end }
   range = @range()
+  proof width_of_range(self)
   (first, last) = (range.nearest(start), range.nearest(end))
-  below = @plus_line(charge.line(range.low, first, slope: Fraction(0)))
-  within = @plus_line(charge.line(first, last, slope: rate))
-  above = @plus_line(charge.line(last, range.high, slope: Fraction(0)))
-  below.join(within).join(above)
+  below = @charged_between(charge, range.low, first, slope: Fraction(0))
+  within = @charged_between(charge, first, last, slope: rate)
+  above = @charged_between(charge, last, range.high, slope: Fraction(0))
+
+  proof charged_parts_join(below, within, self, charge)
+  up_to_last = below.join(within)
+  proof charged_parts_join(up_to_last, above, self, charge)
+  up_to_last.join(above)
 }
 
-fn Range.nearest(self, amount: Fraction) -> Fraction { amount.max(@low).min(@high) }
+// Returns the charged curve over a stretch of its range where the charge has just this slope.
+fn Curve.charged_between(
+  self,
+  charge: Charge,
+  start: Fraction,
+  end: Fraction,
+  slope: Fraction,
+) -> Curve {
+  proved require @low().at_most(start.value()) and end.value().at_most(@high())
+  proved require charge.is_straight(start.value(), end.value(), slope.value())
+  claim succeeds and result.low() == start.value() and result.high() == end.value()
+  claim succeeds and result.includes(charge, self)
+
+  line = Piece { start, end, constant: charge.on(start).sub(slope.mul(start)), linear: slope }
+  proof line_follows_charge(line, charge)
+  extra = Curve([line])
+  sum = @add(extra) else panic("the stretch lies within the range")
+  proof adding_the_line_charges(sum, self, extra, charge)
+  sum
+}
 
 fn Charge.on(self, amount: Fraction) -> Fraction {
+  proved require @is_in_order()
+  claim result.value() == @cost(amount.value())
+
   band = Range { low: @start, high: @end }
+  proof units_run_between_nearest(self, amount.value())
   @rate.mul(band.nearest(amount).sub(band.nearest(Fraction(0))))
 }
 
-// Returns the charge over a stretch that doesn't cross an edge of the band.
-fn Charge.line(self, start: Fraction, end: Fraction, slope: Fraction) -> Piece {
-  Piece { start, end, constant: @on(start).sub(slope.mul(start)), linear: slope }
-}
+fn Range.nearest(self, amount: Fraction) -> Fraction {
+  claim result.value() == amount.value().max(@low.value()).min(@high.value())
 
-// Returns the part of the curve that a straight piece covers, with that piece's cost added.
-fn Curve.plus_line(self, line: Piece) -> Curve {
-  @add(Curve([line])) else panic("the line lies within the range")
+  amount.max(@low).min(@high)
 }

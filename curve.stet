@@ -9,7 +9,7 @@ part meaning
 part proofs/curve
 part proofs/equal
 part proofs/add
-part proofs/join
+part proofs/join, proofs/charge
 part proofs/supply
 part proofs/slope
 part proofs/steps

@@ -317,3 +317,33 @@ internal spec fn Curve.is_on_line(self, before: Offer, after: Offer, x: Rational
   area = x.minus(start).times(laws.halfway(before.price.value(), price))
   @cost(x) == @cost(start).plus(area) and if start.below(x) or x == @low() { @slope(x) == price }
 }
+
+// What a charge costs, and when a curve can't take it.
+
+spec fn Charge.is_in_order(self) -> Bool { @start.value().at_most(@end.value()) }
+
+// How much of the band lies between two amounts.
+spec fn Charge.width_between(self, low: Rational, high: Rational) -> Rational {
+  (first, last) = (low.max(@start.value()), high.min(@end.value()))
+  if first.below(last) { last.minus(first) } else { zero() }
+}
+
+// The units of x that lie in the band. Below 0, they count as negative.
+spec fn Charge.units(self, x: Rational) -> Rational {
+  opaque
+  if x.below(zero()) { zero().minus(@width_between(x, zero())) } else { @width_between(zero(), x) }
+}
+
+spec fn Charge.cost(self, x: Rational) -> Rational { @rate.value().times(@units(x)) }
+
+// Wherever both curves allow the amount, this one costs what `plain` does, plus the charge.
+spec fn Curve.includes(self, charge: Charge, plain: Curve) -> Bool {
+  every x: Rational {
+    if @allows(x) and plain.allows(x) { @cost(x) == plain.cost(x).plus(charge.cost(x)) }
+  }
+}
+
+// The charged slope falls at x: no curve, however short, has the charged costs on both sides of it.
+spec fn Curve.cannot_take(self, charge: Charge, x: Rational) -> Bool {
+  @crosses(x) and every other: Curve { not (other.crosses(x) and other.includes(charge, self)) }
+}
