@@ -32,6 +32,10 @@ pub fn Curve.with_charge(self, rate: Fraction, start: Fraction, end: Fraction) -
     }
   }
 
+  claim if succeeds { result.is_within_rate_of(self, rate.value()) } by {
+    if succeeds { charge_is_within_rate(result, self, asked) }
+  }
+
   if end.is_less_than(start) { fail :out_of_order(start) }
 
   charge = Charge { rate, start, end }
@@ -46,6 +50,19 @@ pub fn Curve.with_charge(self, rate: Fraction, start: Fraction, end: Fraction) -
   up_to_last = below.join(within)
   proof charged_parts_join(up_to_last, above, self, charge)
   up_to_last.join(above)
+}
+
+pub proof fn Curve.empty_charge_changes_nothing(
+  self,
+  rate: Fraction,
+  start: Fraction,
+  end: Fraction,
+) {
+  require start.value().at_most(end.value()), rate.value() == zero() or start.value() == end.value()
+  claim @with_charge(rate, start, end) == self by {
+    empty_charge_is_free(self, Charge { rate, start, end })
+    @equals_by_costs(@with_charge(rate, start, end))
+  }
 }
 
 // Returns the charged curve over a stretch of its range where the charge has just this slope.

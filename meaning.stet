@@ -347,3 +347,17 @@ spec fn Curve.includes(self, charge: Charge, plain: Curve) -> Bool {
 spec fn Curve.cannot_take(self, charge: Charge, x: Rational) -> Bool {
   @crosses(x) and every other: Curve { not (other.crosses(x) and other.includes(charge, self)) }
 }
+
+// Each amount's extra cost is between nothing and the rate on all of its units. So nobody pays for
+// units that they don't take, a tax never turns into a rebate, and an amount of 0 is never charged.
+spec fn Curve.is_within_rate_of(self, plain: Curve, rate: Rational) -> Bool {
+  every x: Rational {
+    if @allows(x) {
+      is_between_zero_and(@cost(x).minus(plain.cost(x)), rate.times(x))
+    }
+  }
+}
+
+spec fn is_between_zero_and(x: Rational, limit: Rational) -> Bool {
+  limit.min(zero()).at_most(x) and x.at_most(limit.max(zero()))
+}

@@ -101,3 +101,39 @@ proof fn join_includes_charge(
   require joined.is_join_of(left, right)
   claim joined.includes(charge, plain)
 }
+
+proof fn charge_is_on_units_taken(charge: Charge, x: Rational) {
+  require charge.is_in_order()
+  claim is_between_zero_and(charge.cost(x), charge.rate.value().times(x))
+
+  prove is_between_zero_and(charge.units(x), x) by {
+    laws.as_integers([charge.start.value(), charge.end.value(), x], [], [])
+  }
+
+  laws.as_integers([charge.rate.value(), charge.units(x), x], [], [])
+}
+
+proof fn charge_is_within_rate(charged: Curve, plain: Curve, charge: Charge) {
+  require charge.is_in_order(), charged.includes(charge, plain)
+  require charged.low() == plain.low(), charged.high() == plain.high()
+  claim charged.is_within_rate_of(plain, charge.rate.value())
+
+  prove every x: Rational {
+    if charged.allows(x) {
+      is_between_zero_and(charged.cost(x).minus(plain.cost(x)), charge.rate.value().times(x))
+    }
+  } by {
+    charge_is_on_units_taken(charge, x)
+    laws.step_is_undone(plain.cost(x), charge.cost(x))
+  }
+}
+
+proof fn empty_charge_is_free(curve: Curve, charge: Charge) {
+  require charge.rate.value() == zero() or charge.start.value() == charge.end.value()
+  claim every x: Rational { curve.cost(x).plus(charge.cost(x)) == curve.cost(x) } by {
+    laws.differences(zero(), zero(), zero())
+    laws.zero_laws(charge.rate.value())
+    laws.zero_laws(charge.units(x))
+    laws.zero_laws(curve.cost(x))
+  }
+}
