@@ -66,7 +66,6 @@ proof fn adding_the_line_charges(sum: Curve, plain: Curve, extra: Curve, charge:
   claim sum.includes(charge, plain)
 
   width_of_range(sum)
-  width_of_range(extra)
   prove adds_up_at(sum, plain, extra, sum.low()) and adds_up_at(sum, plain, extra, sum.high())
   prove adds_up_at(sum, plain, extra, extra.low()) and adds_up_at(sum, plain, extra, extra.high())
 }
@@ -78,8 +77,6 @@ proof fn charged_parts_join(left: Curve, right: Curve, plain: Curve, charge: Cha
   claim left.cost(left.high()) == right.cost(left.high())
   claim every other: Curve {
     if other.is_join_of(left, right) { other.includes(charge, plain) }
-  } by {
-    if other.is_join_of(left, right) { join_includes_charge(other, left, right, plain, charge) }
   }
 
   claim every other: Curve {
@@ -88,18 +85,6 @@ proof fn charged_parts_join(left: Curve, right: Curve, plain: Curve, charge: Cha
 
   width_of_range(left)
   width_of_range(right)
-}
-
-proof fn join_includes_charge(
-  joined: Curve,
-  left: Curve,
-  right: Curve,
-  plain: Curve,
-  charge: Charge,
-) {
-  require left.includes(charge, plain), right.includes(charge, plain), left.high() == right.low()
-  require joined.is_join_of(left, right)
-  claim joined.includes(charge, plain)
 }
 
 proof fn charge_is_on_units_taken(charge: Charge, x: Rational) {

@@ -39,15 +39,12 @@ proof fn joining_keeps_costs(joined: Curve, pieces: [Piece], left: Curve, right:
     if left.allows(x) { joined.cost(x) == left.cost(x) }
   } by {
     piece_at_covers(left.pieces, x)
-    cost_in_piece(left, piece_at(left.pieces, x), x)
-    prove joined.agrees_with(pieces[piece_at(left.pieces, x)], x)
   }
 
   prove every x: Rational {
     if right.allows(x) { joined.cost(x) == right.cost(x) }
   } by {
     piece_at_covers(right.pieces, x)
-    cost_in_piece(right, piece_at(right.pieces, x), x)
     prove joined.agrees_with(pieces[left.pieces.size + piece_at(right.pieces, x)], x)
   }
 }
