@@ -130,18 +130,25 @@ Adding curves one after another slows down in the same way. With 20 points from 
 - `supply` lists rising offers from the curve's lowest amount to its highest, each of which earns the most at its price. The curve's slope runs straight between them, and `Curve.of_supply` turns them back into the same curve, given its first cost.
 - A sum of two curves allows exactly the amounts that both do, and costs what the two cost together.
 
+**Charges**
+- A charged curve allows the same amounts as the old one, and at each of them costs exactly the old cost plus the charge.
+- An amount's extra cost is between nothing and the rate on all of its units, so an amount of 0 is never charged.
+- A band that ends below its start is refused as out of order, at its start. Any other charge is only refused at an edge of its band, inside the range, where no convex curve could have the charged costs on both sides.
+- A rate of 0 on a band that's in order, or a band that ends where it starts, gives an equal curve.
+
 **Fractions**
 - Adding, subtracting, multiplying, dividing and comparing fractions is exact.
 - Every fraction is in its lowest terms, so two are `==` exactly if they're the same number.
 
-**No panics.** Making a curve or a pool, `cost_at`, `slope_at`, `supply_at`, `supply`, `add`, `split` and the three calls in steps always end, and never panic. The `panic` calls in them are proved to be unreachable.
+**No panics.** Making a curve or a pool, `cost_at`, `slope_at`, `supply_at`, `supply`, `add`, `with_charge`, `split` and the three calls in steps always end, and never panic. The `panic` calls in them are proved to be unreachable.
 
 **Where the proofs stop.** They assume that memory doesn't run out, nor the stack in `big`'s recursive multiplication and division, and they say nothing about speed. They rely on the claims of `big` and std, which are proved separately. They start from fractions, so they don't cover getting a number in from text or a float, or out again. Dividing a fraction by 0, or giving it 0 as a denominator, is checked at run time, and panics.
 
 ## What's only tested
 - Reading, printing and rounding fractions, literals such as `"2.5"`, and converting to and from floats.
 - The words of a refusal, and which one is given if a piece or an offer has two faults.
+- The way that "Calls" tells which edge of a band is refused, by the rate's sign and the size of a corner.
 - How much work a call takes when its numbers are long or its steps are many, which test/work.sh counts.
 - The demo, and the example above, which test/readme.sh runs.
 
-The tests also check the proved rules in other ways, in case a claim is itself wrong. Generated curves are compared with the area under their slope, and generated pools with a search over pairs of pieces. Splits in steps are compared with a search over every way to meet each total, and with a list of every step.
+The tests also check the proved rules in other ways, in case a claim is itself wrong. Generated curves are compared with the area under their slope, and generated pools with a search over pairs of pieces. Splits in steps are compared with a search over every way to meet each total, and with a list of every step. Charges are compared with a count of each amount's units, and their refusals with the costs just either side of each edge.
