@@ -73,7 +73,7 @@ A description that isn't a convex curve fails with a `Refusal`, which gives its 
 
 **Charges.** A rate is any number, and a negative one is a rebate. An amount pays it on the part of the band that lies between 0 and that amount, even where that's outside the curve's range. Below 0, units count as negative, so the sign turns over. A charge fails with a `Refusal` in two cases:
 - `:out_of_order(start)`, if the band ends below its start.
-- `:slope_falls(edge)`, if the charged curve wouldn't be convex. The slope drops where a positive rate's band ends, and where a rebate's starts. So that edge has to be at or beyond an end of the range, or at a corner where the slope rises by at least as much. For rising tiers, put the highest on first.
+- `:slope_falls(edge)`, if the charged curve wouldn't be convex. The slope drops where a positive rate's band ends, and where a rebate's starts. So that edge has to be at or beyond an end of the range, or at a corner where the slope rises by at least as much. Each charge is judged by itself, so the order of tiers matters: put a rising tax's tiers on from the highest band down, and a shrinking rebate's from the lowest band up.
 
 **Steps.** A step size is any number above 0, and a source may take the multiples of it, counted from 0, that lie in its range. A step's price is the cost that it adds, divided by its size. `last_price` is what the cheapest split of one step less would save, and `next_price` what that of one step more would add, each divided by the step size. They're none at the lowest and the highest total.
 
@@ -103,17 +103,20 @@ The three calls fail with a `StepRefusal`, which prints as plain words. It's the
 Adding curves one after another slows down in the same way. With 20 points from floats in each, 100 curves took 0.3 s, and 400 took 16 s.
 
 ## What's proved
+At a price, an amount *earns* the price times the amount, less its cost.
+
 **Pools and the ordinary split**
 - A pool keeps the sources that it's given. Its curve allows exactly the totals that they can meet, and gives the cheapest cost of each.
 - The pooled curve is the same in any order of the sources, and the same if some of them are replaced by their own pooled curve.
 - A total gets a split if the sources can meet it. Otherwise it's refused, with the range that they can meet.
 - A split's shares add up exactly to the total, and each is within its source's range. Its `cost` is what those shares cost and what the pooled curve says, and no other way of meeting the total costs less.
-- A split's `price` is the pooled curve's slope at the total, and each share earns its source the most at that price. Tied sources each take the same part of their tied stretch, and a source gets the same share wherever it's listed.
+- A split's `price` is the pooled curve's slope at the total, and each share earns its source the most at that price.
+- If several amounts earn a source the most at that price, it's tied. Every tied source goes the same part of the way from its lowest such amount to its highest. A source gets the same share wherever it's listed.
 
 **Steps**
 - A split's shares are whole multiples of the step size, each within its source's range, and add up exactly to the total. Its `costs` are what each source's curve says, its `cost` is their sum, and no other such shares cost less.
 - Every multiple within reach gets a split. Both ends of the reach can be met in steps, and no total beyond them.
-- A total's next price is the last price of the total a step above it, and is what the cheapest cost rises by between them, divided by the step size. Only the lowest total has no last price, and only the highest no next one.
+- `next_price` is what one more step adds to the cheapest cost, divided by the step size. It equals the `last_price` of that larger total. Only the lowest total has no last price, and only the highest no next one.
 - The shares follow the rule for ties that's given above.
 - Listing the sources in another order changes neither the whole cost nor the prices, and moves no source's share by more than one step.
 - `supply_in_steps` returns the lowest and highest of the allowed multiples that earn the most, and every multiple between them earns as much.
@@ -121,7 +124,7 @@ Adding curves one after another slows down in the same way. With 20 points from 
 
 **Curves**
 - No curve's slope ever falls. Two curves are `==` exactly if they allow the same amounts at the same costs.
-- `Curve(pieces)` accepts a lone piece of one amount, and otherwise exactly the descriptions whose pieces run forward, join up and have no fall in slope. The curve has those pieces' range, and `cost_at` gives their costs.
+- `Curve(pieces)` accepts one or more pieces exactly if each ends above its start, they join up, and the slope never falls. It also accepts a lone piece of one amount. The curve has those pieces' range, and `cost_at` gives their costs.
 - `Curve.through` accepts one or more points exactly if their amounts rise and the slope between them never falls. The curve runs from the first point to the last, through each one, and straight between them.
 - `Curve.of_supply` accepts one or more offers exactly if neither their amounts nor their prices fall. The curve runs from the first amount to the last, and its cost starts at `start_cost` and grows by the area under the line through the offers.
 - A refusal from any of those three is `:empty` for an empty list. Otherwise it names a real fault of the first bad piece, point or offer, and the amount where it is.
@@ -131,9 +134,10 @@ Adding curves one after another slows down in the same way. With 20 points from 
 - A sum of two curves allows exactly the amounts that both do, and costs what the two cost together.
 
 **Charges**
-- A charged curve allows the same amounts as the old one, and at each of them costs exactly the old cost plus the charge.
-- An amount's extra cost is between nothing and the rate on all of its units, so an amount of 0 is never charged.
-- A band that ends below its start is refused as out of order, at its start. Any other charge is only refused at an edge of its band, inside the range, where no convex curve could have the charged costs on both sides.
+- If a charge is accepted, the new curve allows the same amounts as the old one, and at each of them costs exactly the old cost plus the charge.
+- An amount's extra cost is between 0 and the rate times the amount, so an amount of 0 is never charged.
+- A band that ends below its start is refused as out of order, at its start.
+- Any other charge is accepted, unless it would make the slope fall. The refusal then names an edge of the band, inside the curve's range, where the slope really would fall.
 - A rate of 0 on a band that's in order, or a band that ends where it starts, gives an equal curve.
 
 **Fractions**
@@ -142,12 +146,12 @@ Adding curves one after another slows down in the same way. With 20 points from 
 
 **No panics.** Making a curve or a pool, `cost_at`, `slope_at`, `supply_at`, `supply`, `add`, `with_charge`, `split` and the three calls in steps always end, and never panic. The `panic` calls in them are proved to be unreachable.
 
-**Where the proofs stop.** They assume that memory doesn't run out, nor the stack in `big`'s recursive multiplication and division, and they say nothing about speed. They rely on the claims of `big` and std, which are proved separately. They start from fractions, so they don't cover getting a number in from text or a float, or out again. Dividing a fraction by 0, or giving it 0 as a denominator, is checked at run time, and panics.
+**Where the proofs stop.** They say nothing about speed, and assume that neither the memory nor the stack runs out. They rely on the claims of Stet's standard library and of `big`, its package for long integers, which are proved separately. They start from fractions, so they don't cover getting a number in from text or a float, or out again. Dividing a fraction by 0, or giving it 0 as a denominator, is checked at run time, and panics.
 
 ## What's only tested
 - Reading, printing and rounding fractions, literals such as `"2.5"`, and converting to and from floats.
 - The words of a refusal, and which one is given if a piece or an offer has two faults.
-- The way that "Calls" tells which edge of a band is refused, by the rate's sign and the size of a corner.
+- The rule of thumb under "Calls" for which charges make the slope fall, by the rate's sign and the size of a corner.
 - How much work a call takes when its numbers are long or its steps are many, which test/work.sh counts.
 - The demo, and the example above, which test/readme.sh runs.
 
