@@ -1,9 +1,7 @@
 # Notes
 
 ## Open questions about the spec
-**Should a charge that makes the slope fall be refused?** The ticket says that any curve can be charged, and that the result is an ordinary curve with exactly the old cost plus the charge. But the slope drops where a positive rate's band ends, and where a rebate's band starts. With a rate of 2 from 20 to 50, the engine's slope would go from 7 to 5 at 50. No ordinary curve has those costs, and splits rely on that.
-
-Rule 5 outranks the ticket, so just those charges are refused, as `:slope_falls` at that edge of the band. None of the ticket's cases is one. To allow them, the package would need curves that aren't convex, or else costs that aren't exact.
+None.
 
 ## Rules that always hold
 1. The shares add up exactly to the total that I asked for, and no source gets an amount outside its range.
@@ -48,5 +46,5 @@ Rule 5 outranks the ticket, so just those charges are refused, as `:slope_falls`
 ### Charges
 - A charge is a rate, which may be negative, on a band from a start to an end. An amount pays the rate on the part of the band that lies between 0 and it, even outside the curve's range. Below 0 the sign turns over, and 0 is never charged.
 - A rate of 0, or a band that ends where it starts, changes nothing. A band that ends below its start is refused as out of order at its start, whatever the rate.
-- A charge's drop in slope is allowed at or beyond an end of the range, and at a corner where the curve's own slope rises by at least as much.
-- Each charge is judged on the curve that it's put on. So for rising tiers, such as 2 from 60 to 80 and 3 from 80 on, put the highest tier on first.
+- A charge that would make the slope fall is refused at that edge of its band. Its drop in slope is allowed at or beyond an end of the range, and at a corner where the curve's own slope rises by at least as much.
+- Each charge is judged on the curve that it's put on, and no call takes several tiers. So for rising tiers, such as 2 from 60 to 80 and 3 from 80 on, put the highest tier on first.
