@@ -69,4 +69,7 @@ done
 # Here the search has thousands of steps to go, and mustn't look at every source for each.
 at_most 1000000000 'var pool = Pool(ragged(10000))' 'pool.split_in_steps("9000", "1")'
 
+# Nearly every share's cost has a denominator of its own, so their sum is very long.
+at_most 3000000000 'var pool = Pool(plain_fleet(20000))' 'pool.split_in_steps("1000000", "1")'
+
 exit $status

@@ -3,8 +3,7 @@
 
 import loadshare { Curve, Fraction, Piece, Point, Pool }
 import random
-
-fn exact(number: F64) -> Fraction { Fraction.from_float(number) else panic("it's finite") }
+import ./fleet { exact, plain_fleet }
 
 // Their marginal costs all overlap.
 fn generators(count: Size) -> List<Curve> {
@@ -112,4 +111,11 @@ test "a thousand generators are split in steps, and no step is worth moving" {
       }
     }
   }
+}
+
+test "a fleet's cost in steps is what its shares cost, one after another" {
+  split = Pool(plain_fleet(300)).split_in_steps("15000", "1")
+  var cost = Fraction(0)
+  for own in split.costs { cost = cost.add(own) }
+  expect split.cost == cost
 }
