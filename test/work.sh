@@ -72,4 +72,13 @@ at_most 1000000000 'var pool = Pool(ragged(10000))' 'pool.split_in_steps("9000",
 # Nearly every share's cost has a denominator of its own, so their sum is very long.
 at_most 3000000000 'var pool = Pool(plain_fleet(20000))' 'pool.split_in_steps("1000000", "1")'
 
+# A fleet's long sums take little work for each source, whoever asks for one and whatever it's of:
+# the shares' costs, the lowest amounts' costs or a caller's own numbers.
+is_quick() { at_most $((10000 * 200000)) "var fleet = plain_fleet(10000)" "$1"; }
+
+is_quick 'share_load(fleet)'
+is_quick 'share_load(cut_to(fleet, "3", "3"))'
+is_quick 'Pool(cut_to(fleet, "3", "3")).curve'
+is_quick 'Fraction.sum(fleet.map(curve => curve.pieces[0].linear))'
+
 exit $status

@@ -1,7 +1,7 @@
 // Large fleets of different straight sources, made from floats. Each slope is a cost divided by a
 // width, so the cost of part of a source has a denominator that no other source shares.
 
-import loadshare { Curve, Fraction, Point }
+import loadshare { Curve, Fraction, Piece, Point }
 
 pub fn exact(number: F64) -> Fraction { Fraction.from_float(number) else panic("it's finite") }
 
@@ -20,4 +20,10 @@ pub fn plain_fleet(count: Size) -> List<Curve> {
 fn scattered(k: Int, square: F64) -> F64 {
   product = F64(k) * square.sqrt()
   product - product.floor()
+}
+
+// Cuts each range short, by adding a curve that costs nothing.
+pub fn cut_to(curves: [Curve], start: Fraction, end: Fraction) -> List<Curve> {
+  limit = Curve([Piece { start, end }])
+  curves.map(curve => curve.add(limit) else panic("the ranges overlap"))
 }

@@ -3,7 +3,7 @@
 
 import loadshare { Curve, Fraction, Piece, Point, Pool }
 import random
-import ./fleet { exact, plain_fleet }
+import ./fleet { cut_to, exact, plain_fleet }
 
 // Their marginal costs all overlap.
 fn generators(count: Size) -> List<Curve> {
@@ -76,6 +76,14 @@ fn added_up(curves: [Curve]) -> Curve {
 
 fn cost_of(curve: Curve, amount: Fraction) -> Fraction {
   curve.cost_at(amount) else panic("{amount} is in range")
+}
+
+// Pools the sources, and splits a total near the middle of their range, freely and in steps.
+fn share_load(sources: List<Curve>) -> List<Fraction> {
+  (pool, step) = (Pool(sources), Fraction(1))
+  reach = pool.reach_in_steps(step)
+  total = Fraction.read(reach.low.add(reach.high).div("2").to_fixed(0)) else panic("it's a number")
+  [pool.split(total).cost, pool.split_in_steps(total, step).cost]
 }
 
 test "measured curves add up exactly" {
