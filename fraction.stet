@@ -138,14 +138,25 @@ pub fn Fraction.div(self, divisor: Fraction) -> Fraction {
   @mul(Fraction { numerator: top, denominator: bottom })
 }
 
+// Terms with different denominators have a sum as long as all of them together, and a running total
+// would go through that length for each term. So they're added up in eight groups. Two would be
+// slower, since the time to find a common factor goes by the square of the shorter number's length.
 pub fn Fraction.sum(terms: [Fraction]) -> Fraction {
+  // allow(deep-input): each call has an eighth of its caller's terms, rounded up.
+  decreases terms.size
   claim result.value() == sum_of(values(terms))
 
-  var total = Fraction(0)
-  for index, term in terms {
-    invariant total.value() == sum_of_first(index, values(terms))
+  var total = Fraction(0), done = 0
+  while done < terms.size {
+    invariant total.value() == sum_of(values(terms)[..done])
 
-    total = total.add(term)
+    end = min(done + terms.size.ceil_div(8), terms.size)
+    group = terms[done..end]
+    proof laws.sums_join(values(terms)[..done], values(group))
+    proof laws.same_sum(values(terms)[..end], values(terms)[..done] + values(group))
+    proof laws.zero_sums(group[0].value())
+    total = if group is [only] { total.add(only) } else { total.add(Fraction.sum(group)) }
+    done = end
   }
 
   total

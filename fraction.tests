@@ -32,6 +32,13 @@ test "arithmetic gives the lowest terms of the plain formulas" (
   }
 }
 
+test "a sum is what its terms come to, one after another" (parts: List<(i16, Denominator)>) {
+  terms = parts.map(((top, bottom)) => Fraction(top, bottom))
+  var total = Fraction(0)
+  for term in terms { total = total.add(term) }
+  expect Fraction.sum(terms) == total
+}
+
 test "numbers may outgrow an Int" {
   huge = Fraction(each(Int.min_value(), Int.max_value()))
   expect huge.mul(huge).add(huge).div(huge).sub(huge) == Fraction(1)
