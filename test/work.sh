@@ -81,4 +81,7 @@ is_quick 'share_load(cut_to(fleet, "3", "3"))'
 is_quick 'Pool(cut_to(fleet, "3", "3")).curve'
 is_quick 'Fraction.sum(fleet.map(curve => curve.pieces[0].linear))'
 
+# Overtime puts a corner inside each source, so nearly every corner of the pool has a long cost.
+at_most 1000000000 'var fleet = with_overtime(plain_fleet(5000))' 'Pool(fleet).split("250000")'
+
 exit $status

@@ -22,6 +22,12 @@ fn scattered(k: Int, square: F64) -> F64 {
   product - product.floor()
 }
 
+pub fn charged(curves: [Curve], rate: Fraction, start: Fraction, end: Fraction) -> List<Curve> {
+  curves.map(curve => curve.with_charge(rate, start, end))
+}
+
+pub fn with_overtime(curves: [Curve]) -> List<Curve> { charged(curves, "2", "5", "1000") }
+
 // Cuts each range short, by adding a curve that costs nothing.
 pub fn cut_to(curves: [Curve], start: Fraction, end: Fraction) -> List<Curve> {
   limit = Curve([Piece { start, end }])
