@@ -3,7 +3,7 @@
 
 import loadshare { Curve, Fraction, Piece, Point, Pool }
 import random
-import ./fleet { cut_to, exact, plain_fleet, with_overtime }
+import ./fleet { charged, cut_to, exact, plain_fleet, with_overtime }
 
 // Their marginal costs all overlap.
 fn generators(count: Size) -> List<Curve> {
@@ -121,8 +121,9 @@ test "a thousand generators are split in steps, and no step is worth moving" {
   }
 }
 
-test "a fleet with overtime costs what its shares do" {
-  (fleet, total) = (with_overtime(plain_fleet(300)), Fraction(each(0, 700, 15_000)))
+test "a fleet with overtime or a rebate costs what its shares do" {
+  (plain, total) = (plain_fleet(300), Fraction(each(0, 700, 15_000)))
+  fleet = each(with_overtime(plain), charged(plain, "-1", "0", "4"))
   split = Pool(fleet).split(total)
   costs = List.filled_by(fleet.size, index => cost_of(fleet[index], split.shares[index]))
   expect Fraction.sum(split.shares) == total and Fraction.sum(costs) == split.cost
