@@ -85,9 +85,15 @@ fn divide_exactly(number: Integer, factor: Integer) -> Integer {
 
 // Finding a common factor of two long numbers is by far the slowest step in a pool. So `add` and
 // `mul` only look for one where it could be, as in Knuth's Seminumerical Algorithms, 4.5.1. If
-// either fraction is short, that takes time in proportion to the other's length.
+// either fraction is short, that takes time in proportion to the other's length. Both
+// return at once for a 0, which most of a straight piece's terms are.
 pub fn Fraction.add(self, other: Fraction) -> Fraction {
   claim result.value() == @value().plus(other.value())
+
+  proof laws.zero_sums(@value())
+  proof laws.zero_sums(other.value())
+  if @is_zero() { return other }
+  if other.is_zero() { return self }
 
   common = greatest_common_divisor(@denominator.magnitude, other.denominator.magnitude).to_integer()
   proof laws.common_factor_divides(@denominator.value(), other.denominator.value(), common.value())
@@ -116,6 +122,11 @@ pub fn Fraction.sub(self, other: Fraction) -> Fraction {
 
 pub fn Fraction.mul(self, other: Fraction) -> Fraction {
   claim result.value() == @value().times(other.value())
+
+  proof laws.zero_laws(@value())
+  proof laws.zero_laws(other.value())
+  if @is_zero() { return self }
+  if other.is_zero() { return other }
 
   // A numerator can only have a factor in common with the other fraction's denominator.
   left = Fraction.of_integers(@numerator, other.denominator)

@@ -48,6 +48,10 @@ internal fn Piece.cost_at(self, amount: Fraction) -> Fraction {
 internal fn Piece.slope_at(self, amount: Fraction) -> Fraction {
   claim result.value() == @slope(amount.value())
 
+  proof laws.zero_laws(amount.value().plus(amount.value()))
+  proof laws.zero_laws(@linear.value())
+  if @quadratic.is_zero() { return @linear }
+
   // Doubling a long fraction is much quicker than adding it to itself.
   proof laws.doubling(amount.value())
   @linear.add(@quadratic.mul(amount.mul(Fraction(2))))

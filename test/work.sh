@@ -60,6 +60,10 @@ at_most 200000000 'var sources = generators(100)' 'Pool(sources)'
 at_most 20000000 'var pool = Pool(generators(100))' 'pool.split("20000")'
 at_most 20000000 'var pool = Pool(generators(100))' 'pool.curve.with_charge("2", "20000", "1e6")'
 
+# One pool can be split many times, so a split neither sorts again nor looks at every piece.
+at_most 9000000 'var pool = Pool(plain_fleet(1000))' 'pool.split("50000")'
+at_most 300000 'var pool = Pool(staircases(3, 5000))' 'pool.split("7000")'
+
 # A split in steps goes by the number of sources, and not by the number of steps.
 for step in 0.1 0.000001 1e-15; do
   at_most 400000000 'var pool = Pool(rounded_generators(1000))' \

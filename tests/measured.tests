@@ -37,6 +37,18 @@ fn ragged(count: Size) -> List<Curve> {
   List.filled_by(count, at => Curve([Piece { start: "0", end: "1.99", linear: Fraction(at) }]))
 }
 
+// Each has this many straight pieces.
+fn staircases(count: Size, pieces: Size) -> List<Curve> {
+  var curves = List<Curve>()
+  for scale in 1..=count {
+    points =
+      List.filled_by(pieces + 1, x => Point { amount: Fraction(x), cost: Fraction(scale * x * x) })
+    curves.push(Curve.through(points))
+  }
+
+  curves
+}
+
 // Each has five straight pieces, with corners of its own.
 fn tariffs(count: Size) -> List<Curve> {
   var rng = random.new(1), curves = List<Curve>()
