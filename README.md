@@ -21,7 +21,7 @@ fn main() {
   split = pool.split("120")
   Console.print("{split.shares}")  // [200/3, 160/3]
   Console.print("{split.cost.to_fixed(2)} in all, at {split.price}")  // 516.67 in all, at 6
-  Console.print("{pool.curve.supply_at("5").low}")  // 90
+  Console.print("{pool.curve().supply_at("5").low}")  // 90
 
   // Overtime adds 2 to each of the engine's units beyond 60.
   tired = engine.with_charge("2", start: "60", end: "200")
@@ -63,7 +63,8 @@ demo/main.stet is a longer example, with three power plants. Build it with `stet
 | `curve.supply()` | The whole curve turned around, as offers. `Curve.of_supply` turns it back. |
 | `curve.add(other)` | Both costs for the same amount, or none if the curves have no amount in common. |
 | `curve.with_charge(rate, start, end)` | A new curve, in which each unit in the band from `start` to `end` costs `rate` more. |
-| `Pool(curves).curve` | The cheapest cost for every total. It's an ordinary curve, so it can be a source in a larger pool. |
+| `Pool(curves)` | Pools the sources, ready to split any number of totals. |
+| `pool.curve()` | The cheapest cost for every total. It's an ordinary curve, so it can be a source in a larger pool. Each call works it out afresh, so keep the result if you need it again. |
 | `pool.split(total)` | The `shares` in the sources' order, their `cost`, and the marginal `price`. It fails with `OutOfRange` if the sources can't meet the total. |
 | `pool.split_in_steps(total, step)` | The cheapest `shares` that are whole multiples of `step`, each source's own cost in `costs`, their sum as `cost`, and the `last_price` and `next_price`. |
 | `pool.reach_in_steps(step)` | The `low` and `high` ends of the totals that the sources can meet in such steps. |

@@ -1,23 +1,24 @@
 // Several sources that share one load.
 
 part sweep, step_search, step_split
-part proofs/pool, proofs/changes, proofs/sweep, proofs/cheapest, proofs/order
+part proofs/pool, proofs/changes, proofs/sweep, proofs/cheapest, proofs/stretch, proofs/order
 part proofs/step_search, proofs/step_split, proofs/step_order
 
 import big { Integer }
 import ./apportion { add_up, apportion, is_apportioned, numbers, whole_part }
-import ./curve { Counts, Curve, Offer, Range, StepRefusal }
+import ./curve { Counts, Curve, Offer, Range, StepRefusal, offers_rise_before }
 import ./fraction { Fraction, values }
 import ./multiple as multiples { amount_of, count_down, is_multiple, multiple, steps_within }
 import ./piece { Piece, is_paying }
 import ./ranking { Entry, Ranking }
 import ./rational as laws { Rational, sum_of, sum_of_first, zero }
 
-// `curve` gives the cheapest cost of each total that the sources can meet together.
-pub type Pool { pub readonly sources: List<Curve>, pub readonly curve: Curve }
-  claim @curve.low() == lowest(@sources) and @curve.high() == highest(@sources)
-  claim slopes_clear(@curve, @sources)
-  claim has_costs_of_fair_shares(@curve, @sources)
+// `offers` is what the sources supply together. A pool keeps no costs, since each offer's can be as
+// long as all the sources' numbers together.
+pub type Pool { pub readonly sources: List<Curve>, offers: List<Offer> }
+  claim is_total_supply(@offers, @sources)
+
+Pool is Equal
 
 // The shares are in the order of the pool's sources. `price` is the pooled curve's slope at the
 // total, and each source would choose its share if it were paid that for each unit.
@@ -37,60 +38,66 @@ pub fn Pool.new(take sources: List<Curve>) -> Pool {
   claim never panics except ["deep recursion"]
   claim terminates
 
-  start_costs = sources.map(source => source.pieces[0].cost_at(source.range().low))
-  start_cost = Fraction.sum(start_costs)
   offers = total_supply(sources)
-  curve = Curve.of_supply(offers, start_cost) catch refusal {
-    panic("a sum of supplies never falls, but {refusal}")
-  }
+  Pool { sources, offers }
+}
 
-  proof offers_make_slopes_clear(curve, sources, offers)
-  proof start_costs_add_up(sources, values(start_costs))
-  proof same_slopes_same_costs(curve, sources)
-  Pool { sources, curve }
+// Returns the cheapest cost of each total that the sources can meet together. Each call works it
+// out afresh, which for a large fleet can take far more time and memory than a split.
+pub fn Pool.curve(self) -> Curve {
+  claim never panics except ["deep recursion"]
+  claim terminates
+  claim is_pooled(result, @sources) and result.has_offers(@offers)
+
+  curve = curve_of_offers(@offers, start_cost: @cost_of_offer(0))
+  proof offers_make_slopes_clear(curve, @sources, @offers)
+  proof same_slopes_same_costs(curve, @sources)
+  curve
 }
 
 // However the sources share a total, the pooled curve allows it, and costs no more than they do.
 pub proof fn Pool.no_shares_cost_less(self, shares: [Rational], total: Rational) {
   require meets(@sources, shares, total)
-  claim @curve.allows(total) and @curve.cost(total).at_most(cost_of(@sources, shares))
-
-  met_total_is_allowed(self, shares, total)
-  price = @curve.slope(total)
-  fair = fair_shares(@sources, total, price)
-  fair_shares_are_best(@sources, total, price)
-  earn_most_together(@sources, shares.size, fair, shares, price)
-  laws.differences(price.times(total), cost_of(@sources, fair), cost_of(@sources, shares))
+  claim @curve().allows(total) and @curve().cost(total).at_most(cost_of(@sources, shares)) by {
+    Pooled { sources: @sources, curve: @curve() }.no_shares_cost_less(shares, total)
+  }
 }
 
 pub proof fn pooling_ignores_order(sources: List<Curve>, reordered: List<Curve>) {
   require is_permutation(sources, reordered)
-  claim Pool(sources).curve == Pool(reordered).curve by {
-    same_sources_same_curve(Pool(sources), Pool(reordered))
+  claim Pool(sources).curve() == Pool(reordered).curve() by {
+    same_sources_same_curve(
+      Pooled { sources, curve: Pool(sources).curve() },
+      Pooled { sources: reordered, curve: Pool(reordered).curve() },
+    )
   }
 }
 
 // A pool's curve can stand in for its sources.
 pub proof fn pooling_ignores_grouping(group: Pool, nested: Pool, flat: Pool, others: List<Curve>) {
-  require nested.sources == [group.curve] + others, flat.sources == group.sources + others
-  claim nested.curve == flat.curve
-
-  prove every total: Rational { matches_at(nested, flat, total) } by {
-    if nested.curve.allows(total) { flat_costs_no_more(group, nested, flat, others, total) }
-    if flat.curve.allows(total) { nested_costs_no_more(group, nested, flat, others, total) }
+  require nested.sources == [group.curve()] + others, flat.sources == group.sources + others
+  claim nested.curve() == flat.curve() by {
+    grouped_sources_same_curve(
+      Pooled { sources: group.sources, curve: group.curve() },
+      Pooled { sources: nested.sources, curve: nested.curve() },
+      Pooled { sources: flat.sources, curve: flat.curve() },
+      others,
+    )
   }
-
-  nested.curve.equals_by_costs(flat.curve)
 }
 
 // A source gets the same share wherever it's listed.
 pub proof fn splitting_ignores_order(a: Pool, b: Pool, total: Fraction, i: Int, j: Int) {
   require is_permutation(a.sources, b.sources), 0 <= i < a.sources.size, 0 <= j < b.sources.size
   require a.sources[i] == b.sources[j]
-  require a.curve.allows(total.value())
-  claim a.split(total).shares[i] == b.split(total).shares[j] by {
-    same_sources_same_curve(a, b)
-    price = a.curve.slope(total.value())
+  require a.curve().allows(total.value())
+  claim b.curve().allows(total.value())
+      and a.split(total).shares[i] == b.split(total).shares[j] by {
+    same_sources_same_curve(
+      Pooled { sources: a.sources, curve: a.curve() },
+      Pooled { sources: b.sources, curve: b.curve() },
+    )
+    price = a.curve().slope(total.value())
     same_source_same_share(a.sources, b.sources, total.value(), price, i, j)
     (first, second) = (a.split(total).shares, b.split(total).shares)
     prove values(first)[i] == values(second)[j]
@@ -102,7 +109,7 @@ pub proof fn splitting_ignores_order(a: Pool, b: Pool, total: Fraction, i: Int, 
 pub fn Pool.split(self, total: Fraction) -> Split fails OutOfRange {
   claim never panics except ["deep recursion"]
   claim terminates
-  claim succeeds == @curve.allows(total.value())
+  claim succeeds == is_in_range(total.value(), @sources)
 
   // A total is only refused if there's no way to meet it.
   claim if fails {
@@ -120,8 +127,6 @@ pub fn Pool.split(self, total: Fraction) -> Split fails OutOfRange {
     result.cost.value() == cost_of(@sources, values(result.shares))
   }
 
-  claim if succeeds { result.cost.value() == @curve.cost(total.value()) }
-
   // No shift between the sources, small or large, lowers the cost.
   claim if succeeds {
     every other: List<Rational> {
@@ -137,18 +142,29 @@ pub fn Pool.split(self, total: Fraction) -> Split fails OutOfRange {
     }
   }
 
-  claim if succeeds { @curve.is_marginal_cost(total.value(), result.price.value()) }
   claim if succeeds {
-    values(result.shares) == fair_shares(@sources, total.value(), @curve.slope(total.value()))
+    values(result.shares) == fair_shares(@sources, total.value(), result.price.value())
+  }
+
+  // A split never makes the whole pooled curve, but has its cost and its slope.
+  claim if succeeds and @curve() returns pooled {
+    result.cost.value() == pooled.cost(total.value())
+      and result.price.value() == pooled.slope(total.value())
+      and pooled.is_marginal_cost(total.value(), result.price.value())
   }
 
   prove every other: List<Rational> {
-    if meets(@sources, other, total.value()) { @curve.allows(total.value()) }
+    if meets(@sources, other, total.value()) { is_in_range(total.value(), @sources) }
   } by {
-    met_total_is_allowed(self, other, total.value())
+    met_total_is_in_range(@sources, other, total.value())
   }
 
-  price = @curve.slope_at(total) else fail OutOfRange { total, range: @curve.range() }
+  index = @find_stretch(total) else fail OutOfRange { total, range: @range() }
+
+  // This is the only part of the pooled curve that a split needs.
+  stretch = curve_of_offers(@offers[index..index + 2], start_cost: @cost_of_offer(index))
+  proof stretch_is_pooled(stretch, self, index, total.value())
+  price = stretch.slope_at(total) else panic("the stretch holds the total")
   supplies = @sources.map(source => source.supply_at(price))
   proof ranges_add_up(supplies, @sources, price.value())
   shares = share_out(supplies, total)
@@ -158,8 +174,74 @@ pub fn Pool.split(self, total: Fraction) -> Split fails OutOfRange {
   // Each source is at its best at one price, which is what makes the split the cheapest.
   prove all_earn_most(@sources, values(shares), price.value())
   proof one_price_is_cheapest(@sources, values(shares), price.value())
-  cost = @curve.cost_at(total) else panic("a total that has a slope has a cost")
+  cost = stretch.cost_at(total) else panic("a total that has a slope has a cost")
   Split { shares, cost, price }
+}
+
+fn Pool.range(self) -> Range {
+  claim result.low.value() == lowest(@sources) and result.high.value() == highest(@sources)
+
+  Range { low: @offers[0].amount, high: @offers[@offers.size - 1].amount }
+}
+
+// Returns the position of the offer from which the supply runs straight through this total to the
+// next offer, or none if the total is out of range. At a corner, it's the stretch before.
+fn Pool.find_stretch(self, total: Fraction) -> Size? {
+  claim (result is not none) == is_in_range(total.value(), @sources)
+  claim if result is some(index) { @takes_slope_from(index, total.value()) }
+
+  range = @range()
+  if not range.has(total) { return none }
+
+  var low = 0, high = @offers.size - 2
+  while low < high {
+    invariant @is_before(low, total.value())
+    invariant high == @offers.size - 2 or not @is_before(high + 1, total.value())
+
+    middle = low + (high - low) / 2
+    end = @offers[middle + 1].amount
+
+    // The lowest total has no stretch before it, so it takes the first that has some width.
+    if end.is_less_than(total) or end.is_at_most(range.low) {
+      low = middle + 1
+    } else {
+      high = middle
+    }
+  }
+
+  low
+}
+
+// Returns the cheapest cost of an offer's amount. Its price is one of the sources' own slopes, so
+// each one's share and cost there stay short, even if they're very long at a total nearby.
+fn Pool.cost_of_offer(self, index: Size) -> Fraction {
+  proved require index < @offers.size
+  claim is_least_cost(result.value(), @sources, @offers[index].amount.value())
+
+  // Offers come in pairs, and the second of each includes the tied units.
+  (price, takes_ties) = (@offers[index].price, index % 2 == 1)
+  shares = @sources.map(source => source.supply_end(price, takes_ties))
+  proof supply_is_cheapest(@sources, values(shares), price.value(), takes_ties)
+  prove @offers[index].amount.value() == supplied(@sources, price.value(), takes_ties)
+  Fraction.sum(costs_at(@sources, shares))
+}
+
+fn costs_at(sources: [Curve], shares: [Fraction]) -> List<Fraction> {
+  proved require meets(sources, values(shares), sum_of(values(shares)))
+  claim values(result) == costs(sources, values(shares))
+
+  List.filled_by(shares.size, index => {
+    sources[index].cost_at(shares[index]) else panic("a source only supplies what it allows")
+  })
+}
+
+fn curve_of_offers(offers: [Offer], start_cost: Fraction) -> Curve {
+  proved require offers.size > 0 and offers_rise_before(offers, offers.size)
+  claim result.has_offers(offers) and result.cost(result.low()) == start_cost.value()
+
+  Curve.of_supply(offers, start_cost) catch refusal {
+    panic("a sum of supplies never falls, but {refusal}")
+  }
 }
 
 // Picks an amount from each range so that they add up to the total. Each is the same part of the
@@ -225,6 +307,10 @@ spec fn lowest(sources: [Curve]) -> Rational { sum_of(sources.map(source => sour
 
 spec fn highest(sources: [Curve]) -> Rational { sum_of(sources.map(source => source.high())) }
 
+spec fn is_in_range(total: Rational, sources: [Curve]) -> Bool {
+  lowest(sources).at_most(total) and total.at_most(highest(sources))
+}
+
 spec fn supplied(sources: [Curve], price: Rational, takes_ties: Bool) -> Rational {
   sum_of(sources.map(source => source.supplied(price, takes_ties)))
 }
@@ -232,6 +318,13 @@ spec fn supplied(sources: [Curve], price: Rational, takes_ties: Bool) -> Rationa
 // At this price, the sources would together choose to make this total.
 spec fn clears(sources: [Curve], total: Rational, price: Rational) -> Bool {
   supplied(sources, price, false).at_most(total) and total.at_most(supplied(sources, price, true))
+}
+
+spec fn is_pooled(curve: Curve, sources: [Curve]) -> Bool {
+  curve.low() == lowest(sources)
+    and curve.high() == highest(sources)
+    and slopes_clear(curve, sources)
+    and has_costs_of_fair_shares(curve, sources)
 }
 
 spec fn slopes_clear(curve: Curve, sources: [Curve]) -> Bool {

@@ -120,8 +120,10 @@ pub fn Pool.split_in_steps(self, total: Fraction, step: Fraction) -> StepSplit f
 
   // At the ordinary split's price, each source supplies within a step of its ordinary amount. So
   // the search has about one step to go for each source, however small the steps are.
-  proof reach_is_in_range(self, size)
-  guess = @curve.slope_at(total) else panic("a total that's within reach is in range")
+  proof reach_is_in_range(@sources, size)
+  index = @find_stretch(total) else panic("a total that's within reach is in range")
+  guess = curve_of_offers(@offers[index..index + 2], start_cost: Fraction(0)).slope_at(total)
+    else panic("the stretch holds the total")
   start = supply_in_steps(@sources, guess, step)
   last_price = price_of_reaching(count, start, @sources, step)
   next_price = price_of_reaching(count.add_int(1), start, @sources, step)
@@ -269,15 +271,6 @@ fn share_out_steps(supply: StepSupply, count: Integer) -> List<Integer> {
   counts = List.filled_by(parts.size, index => supply.own[index].low.add(parts[index]))
   prove numbers(parts) == gaps(lows, numbers(counts))
   counts
-}
-
-fn costs_at(sources: [Curve], shares: [Fraction]) -> List<Fraction> {
-  proved require meets(sources, values(shares), sum_of(values(shares)))
-  claim values(result) == costs(sources, values(shares))
-
-  List.filled_by(shares.size, index => {
-    sources[index].cost_at(shares[index]) else panic("a source only supplies what it allows")
-  })
 }
 
 // The claims above are written in terms of these definitions, which are never compiled.

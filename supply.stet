@@ -18,14 +18,13 @@ pub fn Curve.supply_at(self, price: Fraction) -> Range {
   low = @supply_end(price, takes_ties: false)
   high = @supply_end(price, takes_ties: true)
   proof best_amounts_lie_between(self, price.value(), low.value(), high.value())
-  proof supplied_is_supply_end(self, price.value(), false)
-  proof supplied_is_supply_end(self, price.value(), true)
   Range { low, high }
 }
 
 // Returns the amount beyond which no unit is worth making.
-fn Curve.supply_end(self, price: Fraction, takes_ties: Bool) -> Fraction {
+internal fn Curve.supply_end(self, price: Fraction, takes_ties: Bool) -> Fraction {
   claim is_supply_end(self, price.value(), takes_ties, result.value())
+  claim result.value() == @supplied(price.value(), takes_ties)
 
   index = @count_paying_pieces(price, takes_ties)
   end = if index == @pieces.size {
@@ -42,6 +41,7 @@ fn Curve.supply_end(self, price: Fraction, takes_ties: Bool) -> Fraction {
   }
 
   proof supply_ends_at(self, price.value(), takes_ties, index, end.value())
+  proof supplied_is_supply_end(self, price.value(), takes_ties)
   end
 }
 

@@ -7,18 +7,18 @@ part of pool
 data SupplyChange { price: Fraction, jump: Fraction = Fraction(0), bend: Fraction = Fraction(0) }
 
 // A load is cheapest when all the sources work to the same price. So the pool's supply at each
-// price is the sum of theirs, which one sweep up through the prices finds.
+// price is the sum of theirs, which one sweep up through the prices finds. Each price at which it
+// changes gets two offers: the amount without the tied units, and then with them.
 fn total_supply(sources: [Curve]) -> List<Offer> {
-  claim result.size > 0 and result[0].amount.value() == lowest(sources)
-  claim result[result.size - 1].amount.value() == highest(sources)
-  claim all_clear(sources, result)
+  claim is_total_supply(result, sources)
 
   changes = changes_by_price(sources)
   lows = sources.map(source => source.range().low)
   proof laws.same_sum(values(lows), sources.map(source => source.low()))
   var amount = Fraction.sum(lows)
   proof sweep_starts(changes, sources)
-  first = changes.first() else return [Offer { price: Fraction(0), amount }]
+  proof supply_is_in_range(sources, zero())
+  first = changes.first() else return List.filled(2, Offer { price: Fraction(0), amount })
 
   var offers = List<Offer>(), price = first.price, growth = Fraction(0)
   spec var done = 0
@@ -29,6 +29,7 @@ fn total_supply(sources: [Curve]) -> List<Offer> {
     invariant amount.value() == supplied(sources, price.value(), done > 0)
     invariant growth.value() == growing(changes, price.value(), done > 0)
     invariant all_clear(sources, offers) and (offers.size == 0) == (done == 0)
+    invariant are_supplied(sources, offers) and offers.size % 2 == 0
     invariant if done > 0 {
       offers[0].amount.value() == lowest(sources)
         and offers[offers.size - 1] == Offer { price, amount }

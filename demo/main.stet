@@ -40,7 +40,7 @@ fn main() {
 
   Console.print("\nWhat the plants supply together as the price rises:")
   print_row(["price", "amount"])
-  for offer in pool.curve.supply() {
+  for offer in pool.curve().supply() {
     print_row([offer.price.to_fixed(2), offer.amount.to_fixed(2)])
   }
 

@@ -1,8 +1,8 @@
 // Why a pool's curve costs just what the cheapest shares do.
 //
-// The two costs are equal at the lowest total, and have the same slope at each total. So along any
-// stretch, they can only drift apart by the width times the rise in slope. Cutting the stretch in
-// two halves that limit, and so they can't drift at all.
+// The two costs are equal where the curve starts, and have the same slope at each total. So along
+// any stretch, they can only drift apart by the width times the rise in slope. Cutting the stretch
+// in two halves that limit, and so they can't drift at all.
 
 part of pool
 
@@ -24,31 +24,42 @@ proof fn fair_shares_are_best(sources: [Curve], total: Rational, price: Rational
   }
 }
 
-spec fn start_cost_of(sources: [Curve]) -> Rational {
-  sum_of(sources.map(source => source.cost(source.low())))
+// The fair shares cost this much at any price at which the sources would choose the total.
+spec fn is_least_cost(cost: Rational, sources: [Curve], total: Rational) -> Bool {
+  every price: Rational {
+    if clears(sources, total, price) {
+      cost == cost_of(sources, fair_shares(sources, total, price))
+    }
+  }
 }
 
-proof fn start_costs_add_up(sources: [Curve], terms: [Rational]) {
-  require terms.size == sources.size
-  require every index, source in sources { terms[index] == source.pieces[0].cost(source.low()) }
-  claim sum_of(terms) == start_cost_of(sources)
+proof fn supply_is_cheapest(
+  sources: [Curve],
+  shares: [Rational],
+  price: Rational,
+  takes_ties: Bool,
+) {
+  require shares.size == sources.size
+  require every index, source in sources { shares[index] == source.supplied(price, takes_ties) }
 
-  prove every source in sources {
-    source.cost(source.low()) == source.pieces[0].cost(source.low())
-  } by {
-    source.start_cost()
+  spec total = supplied(sources, price, takes_ties)
+
+  claim meets(sources, shares, total) and is_least_cost(cost_of(sources, shares), sources, total)
+
+  laws.same_sum(shares, sources.map(source => source.supplied(price, takes_ties)))
+  prove every index, source in sources { source.earns_most(shares[index], price) } by {
+    source.supplies_the_best(price)
   }
 
-  laws.same_sum(terms, sources.map(source => source.cost(source.low())))
-}
-
-// There's only one way to meet the lowest total.
-proof fn lowest_total_costs(sources: [Curve], shares: [Rational]) {
-  require meets(sources, shares, lowest(sources))
-  claim cost_of(sources, shares) == start_cost_of(sources)
-
-  laws.sums_are_in_order(sources.map(source => source.low()), shares)
-  laws.same_sum(costs(sources, shares), sources.map(source => source.cost(source.low())))
+  prove every other: Rational {
+    if clears(sources, total, other) {
+      cost_of(sources, shares) == cost_of(sources, fair_shares(sources, total, other))
+    }
+  } by {
+    fair_shares_are_best(sources, total, other)
+    costs_no_less(sources, shares, fair_shares(sources, total, other), price)
+    costs_no_less(sources, fair_shares(sources, total, other), shares, other)
+  }
 }
 
 spec fn least_cost(curve: Curve, sources: [Curve], x: Rational) -> Rational {
@@ -172,14 +183,12 @@ proof fn never_drifts_up(curve: Curve, sources: [Curve], x: Rational, y: Rationa
 }
 
 proof fn same_slopes_same_costs(curve: Curve, sources: [Curve]) {
-  require slopes_clear(curve, sources), curve.low() == lowest(sources)
-  require curve.cost(curve.low()) == start_cost_of(sources)
+  require slopes_clear(curve, sources), is_least_cost(curve.cost(curve.low()), sources, curve.low())
   claim has_costs_of_fair_shares(curve, sources)
 
   low = curve.low()
   curve.start_cost()
-  fair_shares_are_best(sources, low, curve.slope(low))
-  lowest_total_costs(sources, fair_shares(sources, low, curve.slope(low)))
+  prove clears(sources, low, curve.slope(low))
   laws.differences(curve.cost(low), low, low)
   prove every x: Rational {
     if curve.allows(x) { curve.cost(x) == least_cost(curve, sources, x) }

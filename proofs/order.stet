@@ -3,21 +3,34 @@
 
 part of pool
 
-inline spec fn matches_at(a: Pool, b: Pool, total: Rational) -> Bool {
+// Some sources, and the curve that their pool would give.
+spec data Pooled { sources: List<Curve>, curve: Curve } where is_pooled(curve, sources)
+
+proof fn Pooled.no_shares_cost_less(self, shares: [Rational], total: Rational) {
+  require meets(@sources, shares, total)
+  claim @curve.allows(total) and @curve.cost(total).at_most(cost_of(@sources, shares))
+
+  met_total_is_in_range(@sources, shares, total)
+  price = @curve.slope(total)
+  fair_shares_are_best(@sources, total, price)
+  costs_no_less(@sources, fair_shares(@sources, total, price), shares, price)
+}
+
+inline spec fn matches_at(a: Pooled, b: Pooled, total: Rational) -> Bool {
   a.curve.allows(total) == b.curve.allows(total)
     and if a.curve.allows(total) { a.curve.cost(total) == b.curve.cost(total) }
 }
 
-spec fn costs_no_more(a: Pool, b: Pool, total: Rational) -> Bool {
+spec fn costs_no_more(a: Pooled, b: Pooled, total: Rational) -> Bool {
   a.curve.allows(total) and a.curve.cost(total).at_most(b.curve.cost(total))
 }
 
-spec fn best_shares(pool: Pool, total: Rational) -> [Rational] {
+spec fn best_shares(pool: Pooled, total: Rational) -> [Rational] {
   opaque
   fair_shares(pool.sources, total, pool.curve.slope(total))
 }
 
-proof fn best_shares_meet(pool: Pool, total: Rational) {
+proof fn best_shares_meet(pool: Pooled, total: Rational) {
   require pool.curve.allows(total)
   claim meets(pool.sources, best_shares(pool, total), total)
   claim cost_of(pool.sources, best_shares(pool, total)) == pool.curve.cost(total)
@@ -76,7 +89,7 @@ proof fn fair_cost_goes_by_source(
   )
 }
 
-proof fn reordered_costs_no_more(a: Pool, b: Pool, total: Rational) {
+proof fn reordered_costs_no_more(a: Pooled, b: Pooled, total: Rational) {
   require is_permutation(a.sources, b.sources), b.curve.allows(total)
   claim costs_no_more(a, b, total)
 
@@ -90,7 +103,7 @@ proof fn reordered_costs_no_more(a: Pool, b: Pool, total: Rational) {
   terms_ignore_order(a.sources, b.sources, source => source.cost(share_of(source, price, part)))
 }
 
-proof fn same_sources_same_curve(a: Pool, b: Pool) {
+proof fn same_sources_same_curve(a: Pooled, b: Pooled) {
   require is_permutation(a.sources, b.sources)
   claim a.curve == b.curve
 
@@ -126,9 +139,9 @@ proof fn one_share(source: Curve, share: Rational) {
 }
 
 proof fn flat_costs_no_more(
-  group: Pool,
-  nested: Pool,
-  flat: Pool,
+  group: Pooled,
+  nested: Pooled,
+  flat: Pooled,
   others: [Curve],
   total: Rational,
 ) {
@@ -149,9 +162,9 @@ proof fn flat_costs_no_more(
 }
 
 proof fn nested_costs_no_more(
-  group: Pool,
-  nested: Pool,
-  flat: Pool,
+  group: Pooled,
+  nested: Pooled,
+  flat: Pooled,
   others: [Curve],
   total: Rational,
 ) {
@@ -176,4 +189,16 @@ proof fn nested_costs_no_more(
     cost_of(others, rest),
     cost_of(others, rest),
   )
+}
+
+proof fn grouped_sources_same_curve(group: Pooled, nested: Pooled, flat: Pooled, others: [Curve]) {
+  require nested.sources == [group.curve] + others, flat.sources == group.sources + others
+  claim nested.curve == flat.curve
+
+  prove every total: Rational { matches_at(nested, flat, total) } by {
+    if nested.curve.allows(total) { flat_costs_no_more(group, nested, flat, others, total) }
+    if flat.curve.allows(total) { nested_costs_no_more(group, nested, flat, others, total) }
+  }
+
+  nested.curve.equals_by_costs(flat.curve)
 }

@@ -37,12 +37,12 @@ proof fn are_fair_shares(shares: [Rational], sources: [Curve], total: Rational, 
   prove fair.size == shares.size and every index in 0..shares.size { shares[index] == fair[index] }
 }
 
-proof fn met_total_is_allowed(pool: Pool, shares: [Rational], total: Rational) {
-  require meets(pool.sources, shares, total)
-  claim pool.curve.allows(total)
+proof fn met_total_is_in_range(sources: [Curve], shares: [Rational], total: Rational) {
+  require meets(sources, shares, total)
+  claim is_in_range(total, sources)
 
-  laws.sums_are_in_order(pool.sources.map(source => source.low()), shares)
-  laws.sums_are_in_order(shares, pool.sources.map(source => source.high()))
+  laws.sums_are_in_order(sources.map(source => source.low()), shares)
+  laws.sums_are_in_order(shares, sources.map(source => source.high()))
 }
 
 spec fn is_proper(part: Rational) -> Bool { 0 <= part.top <= part.bottom }
@@ -203,6 +203,15 @@ proof fn earn_most_together(
 }
 
 // Every split of the same total is paid the same, so the one that earns the most costs the least.
+proof fn costs_no_less(sources: [Curve], shares: [Rational], other: [Rational], price: Rational) {
+  require all_earn_most(sources, shares, price), meets(sources, other, sum_of(shares))
+  claim cost_of(sources, shares).at_most(cost_of(sources, other))
+
+  earn_most_together(sources, shares.size, shares, other, price)
+  pay = price.times(sum_of(shares))
+  laws.differences(pay, cost_of(sources, shares), cost_of(sources, other))
+}
+
 proof fn one_price_is_cheapest(sources: [Curve], shares: [Rational], price: Rational) {
   require all_earn_most(sources, shares, price)
   claim every other: List<Rational> {
@@ -210,8 +219,6 @@ proof fn one_price_is_cheapest(sources: [Curve], shares: [Rational], price: Rati
       cost_of(sources, shares).at_most(cost_of(sources, other))
     }
   } by {
-    earn_most_together(sources, shares.size, shares, other, price)
-    pay = price.times(sum_of(shares))
-    laws.differences(pay, cost_of(sources, shares), cost_of(sources, other))
+    costs_no_less(sources, shares, other, price)
   }
 }

@@ -98,15 +98,15 @@ proof fn reach_is_exact(sources: [Curve], step: Rational) {
   }
 }
 
-proof fn reach_is_in_range(pool: Pool, step: Rational) {
-  require all_take_steps(pool.sources, step)
+proof fn reach_is_in_range(sources: [Curve], step: Rational) {
+  require all_take_steps(sources, step)
 
-  spec (low, high) = (lowest_in_steps(pool.sources, step), highest_in_steps(pool.sources, step))
+  spec (low, high) = (lowest_in_steps(sources, step), highest_in_steps(sources, step))
 
-  claim pool.curve.allows(low) and pool.curve.allows(high)
+  claim is_in_range(low, sources) and is_in_range(high, sources)
 
-  reach_is_exact(pool.sources, step)
-  met_total_is_allowed(pool, amounts_of(fewest_counts(pool.sources, step), step), low)
+  reach_is_exact(sources, step)
+  met_total_is_in_range(sources, amounts_of(fewest_counts(sources, step), step), low)
 }
 
 proof fn tie_rule_keeps_best(sources: [Curve], counts: [Int], price: Rational, step: Rational) {

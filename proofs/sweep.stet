@@ -2,6 +2,21 @@
 
 part of pool
 
+spec fn is_total_supply(offers: [Offer], sources: [Curve]) -> Bool {
+  offers.size >= 2
+    and offers[0].amount.value() == lowest(sources)
+    and offers[offers.size - 1].amount.value() == highest(sources)
+    and all_clear(sources, offers)
+    and are_supplied(sources, offers)
+}
+
+// Each offer is what the sources supply at its price, and every second one takes the ties.
+spec fn are_supplied(sources: [Curve], offers: [Offer]) -> Bool {
+  every index, offer in offers {
+    offer.amount.value() == supplied(sources, offer.price.value(), index % 2 == 1)
+  }
+}
+
 // The offers rise, and each total between two of them clears at its price on their line.
 spec fn all_clear(sources: [Curve], offers: [Offer]) -> Bool {
   every index in 1..offers.size {
@@ -288,7 +303,8 @@ proof fn slope_clears(curve: Curve, sources: [Curve], offers: [Offer], index: In
 
 proof fn offers_make_slopes_clear(curve: Curve, sources: [Curve], offers: [Offer]) {
   require curve.has_offers(offers), all_clear(sources, offers)
-  require curve.low() == lowest(sources), curve.high() == highest(sources)
+  require curve.low().below(curve.high())
+    or (curve.low() == lowest(sources) and curve.high() == highest(sources))
   claim slopes_clear(curve, sources)
 
   prove every total: Rational {

@@ -50,15 +50,15 @@ is_linear 'var curve = curve_with(long)' 'curve.with_charge(short, "-1", "3")' '
 
 # A split's cost squares the total. Apart from that one number, each source only meets a long price,
 # or a long part of a tie.
-is_linear 'var curved = Pool(generators(20)), total = long.add("3000")' \
-  'curved.split(total)' 'curved.curve.cost_at(total)'
-is_linear 'var tied = Pool(tariffs(5) + tariffs(5)), total = long.add("3000")' \
-  'tied.split(total)' 'tied.curve.cost_at(total)'
+is_linear 'var curved = Pool(generators(20)), curve = curved.curve(), total = long.add("3000")' \
+  'curved.split(total)' 'curve.cost_at(total)'
+is_linear 'var tied = Pool(tariffs(5) + tariffs(5)), curve = tied.curve(), total = long.add("3000")' \
+  'tied.split(total)' 'curve.cost_at(total)'
 
 at_most 1000000000 'var curves = tariffs(100)' 'added_up(curves)'
-at_most 200000000 'var sources = generators(100)' 'Pool(sources)'
+at_most 200000000 'var sources = generators(100)' 'Pool(sources).curve()'
 at_most 20000000 'var pool = Pool(generators(100))' 'pool.split("20000")'
-at_most 20000000 'var pool = Pool(generators(100))' 'pool.curve.with_charge("2", "20000", "1e6")'
+at_most 20000000 'var curve = Pool(generators(100)).curve()' 'curve.with_charge("2", "20000", "1e6")'
 
 # One pool can be split many times, so a split neither sorts again nor looks at every piece.
 at_most 9000000 'var pool = Pool(plain_fleet(1000))' 'pool.split("50000")'
@@ -82,7 +82,7 @@ is_quick() { at_most $((10000 * 200000)) "var fleet = plain_fleet(10000)" "$1"; 
 
 is_quick 'share_load(fleet)'
 is_quick 'share_load(cut_to(fleet, "3", "3"))'
-is_quick 'Pool(cut_to(fleet, "3", "3")).curve'
+is_quick 'Pool(cut_to(fleet, "3", "3")).curve()'
 is_quick 'Fraction.sum(fleet.map(curve => curve.pieces[0].linear))'
 
 # Overtime puts a corner inside each source, so nearly every corner of the pool has a long cost.

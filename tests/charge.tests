@@ -72,7 +72,7 @@ test "a charged curve is split in steps" {
 }
 
 test "a pooled curve is charged on its total" {
-  pooled = Pool([engine(), grid()]).curve
+  pooled = Pool([engine(), grid()]).curve()
   charged = pooled.with_charge("1", start: "100", end: "180")
   expect charged.range() == Range { low: "10", high: "180" }
   expect charged.cost_at("120") == Fraction(1610, 3) and charged.slope_at("120") == Fraction(7)

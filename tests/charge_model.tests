@@ -61,7 +61,7 @@ test "each charge adds what the model says, or is refused where the slope falls"
 }
 
 test "so does a charge on a pooled curve" (fleet: Fleet, charge: Charge) {
-  _ = checked_charge(Pool(fleet.curves()).curve, charge)
+  _ = checked_charge(Pool(fleet.curves()).curve(), charge)
 }
 
 // Its range runs from -1 to 1.5. Its slope rises by 2 at -0.5, and by 1 at 0.5.

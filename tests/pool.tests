@@ -5,7 +5,7 @@ import ./sketch { Fleet, Sketch, amounts_in }
 test "straight pieces are used from the cheapest up" {
   dear = Curve([Piece { start: "1", end: "5", linear: "3" }])
   cheap = Curve([Piece { start: "0", end: "10", constant: "7", linear: "2" }])
-  expect Pool([dear, cheap]).curve.pieces == [
+  expect Pool([dear, cheap]).curve().pieces == [
     Piece { start: "1", end: "11", constant: "8", linear: "2" },
     Piece { start: "11", end: "15", constant: "-3", linear: "3" },
   ]
@@ -14,44 +14,47 @@ test "straight pieces are used from the cheapest up" {
 test "quadratic pieces share the load until one is full" {
   gentle = Curve([Piece { start: "0", end: "2", quadratic: "1" }])
   steep = Curve([Piece { start: "0", end: "4", quadratic: "2" }])
-  expect Pool([gentle, steep]).curve.pieces == [
+  expect Pool([gentle, steep]).curve().pieces == [
     Piece { start: "0", end: "3", quadratic: "2/3" },
     Piece { start: "3", end: "6", constant: "12", linear: "-8", quadratic: "2" },
   ]
 }
 
-test "a pool of nothing meets only a total of 0" { expect Pool([]).curve == Curve.fixed("0", "0") }
+test "a pool of nothing meets only a total of 0" {
+  expect Pool([]).curve() == Curve.fixed("0", "0")
+}
 
 test "a pool keeps its sources, and reaches from their lowest total to their highest" (
   fleet: Fleet,
 ) {
   curves = fleet.curves()
   pool = Pool(curves)
-  expect pool.sources == curves
-  expect pool.curve.range().low == Fraction.sum(curves.map(curve => curve.range().low))
-  expect pool.curve.range().high == Fraction.sum(curves.map(curve => curve.range().high))
+  expect pool.sources == curves and pool == Pool(curves)
+  expect pool.curve().range().low == Fraction.sum(curves.map(curve => curve.range().low))
+  expect pool.curve().range().high == Fraction.sum(curves.map(curve => curve.range().high))
 }
 
 test "a pool of one source has that source's curve" (sketch: Sketch) {
-  expect Pool([sketch.curve()]).curve == sketch.curve()
+  expect Pool([sketch.curve()]).curve() == sketch.curve()
 }
 
 test "pooling gives the same curve in any order" (fleet: Fleet, seed: u64) {
   var shuffled = fleet.curves(), rng = random.new(seed)
   rng.shuffle(edit shuffled)
-  expect Pool(shuffled).curve == Pool(fleet.curves()).curve
+  expect Pool(shuffled).curve() == Pool(fleet.curves()).curve()
 }
 
 test "pooling gives the same curve in any grouping" (fleet: Fleet) {
   curves = fleet.curves()
   for cut in 0..=curves.size {
-    expect Pool([Pool(curves[..cut]).curve, Pool(curves[cut..]).curve]).curve == Pool(curves).curve
+    expect Pool([Pool(curves[..cut]).curve(), Pool(curves[cut..]).curve()]).curve()
+      == Pool(curves).curve()
   }
 }
 
 test "a pool's cost is the least that a search finds" (fleet: Fleet, extra: Sketch) {
-  without = Pool(fleet.curves()).curve
-  pooled = Pool(fleet.curves() + [extra.curve()]).curve
+  without = Pool(fleet.curves()).curve()
+  pooled = Pool(fleet.curves() + [extra.curve()]).curve()
   beyond = [pooled.range().low.sub("1e-9"), pooled.range().high.add("1e-9")]
   for total in amounts_in(pooled) + beyond {
     expect pooled.cost_at(total) == cheapest_by_search(without, extra.curve(), total)

@@ -42,6 +42,12 @@ test "at a corner, the price is that of the last unit made" {
   expect pool.split("0").price == Fraction(1) and pool.split("14").price == Fraction(5)
 }
 
+test "a source with no choice doesn't set the price of the lowest or the highest total" {
+  slope = each(Fraction(-2), Fraction(2))
+  pool = Pool([Curve.fixed("3", "9"), straight("0", "4", slope)])
+  expect pool.split(each(Fraction(3), Fraction(7))).price == slope
+}
+
 test "a source with a negative amount takes in what the others make" {
   pool = Pool([straight("0", "10", "1"), straight("-4", "4", "3")])
   expect pool.split("5") == Split { shares: ["9", "-4"], cost: "-3", price: "1" }
@@ -61,16 +67,18 @@ test "a pool of nothing splits a total of 0" {
 
 test "the shares are in range, add up, and cost what the pooled curve says" (fleet: Fleet) {
   pool = Pool(fleet.curves())
-  for total in amounts_in(pool.curve) {
+  pooled = pool.curve()
+  for total in amounts_in(pooled) {
     split = pool.split(total)
     expect split.shares.size == pool.sources.size and Fraction.sum(split.shares) == total
-    expect cost_of(fleet, split.shares) == split.cost and pool.curve.cost_at(total) == split.cost
+    expect cost_of(fleet, split.shares) == split.cost and pooled.cost_at(total) == split.cost
+    expect pooled.slope_at(total) == split.price
   }
 }
 
 test "no shift between two sources lowers the cost" (fleet: Fleet, pick: u8) {
   pool = Pool(fleet.curves())
-  totals = amounts_in(pool.curve)
+  totals = amounts_in(pool.curve())
   split = pool.split(totals[Int(pick) % totals.size])
   for giver in 0..split.shares.size {
     for taker in 0..split.shares.size {
@@ -87,7 +95,7 @@ test "no shift between two sources lowers the cost" (fleet: Fleet, pick: u8) {
 test "a source's share doesn't depend on its place in the list" (fleet: Fleet) {
   forward = Pool(fleet.curves())
   backward = Pool(fleet.curves().reversed())
-  for total in amounts_in(forward.curve) {
+  for total in amounts_in(forward.curve()) {
     expect backward.split(total).shares.reversed() == forward.split(total).shares
   }
 }
@@ -113,12 +121,13 @@ test "a hundred sources of very different sizes are still split exactly" {
   }
 
   pool = Pool(sources)
-  expect Pool(sources.reversed()).curve == pool.curve
-  expect pool.curve.range().high == Fraction.sum(sources.map(source => source.range().high))
-  for piece in pool.curve.pieces.chunks(20).map(pieces => pieces[0]) {
+  pooled = pool.curve()
+  expect Pool(sources.reversed()).curve() == pooled
+  expect pooled.range().high == Fraction.sum(sources.map(source => source.range().high))
+  for piece in pooled.pieces.chunks(20).map(pieces => pieces[0]) {
     total = piece.start.add(piece.end).div("2")
     split = pool.split(total)
-    expect Fraction.sum(split.shares) == total and pool.curve.cost_at(total) == split.cost
+    expect Fraction.sum(split.shares) == total and pooled.cost_at(total) == split.cost
 
     costs = List.filled_by(100, index => sources[index].cost_at(split.shares[index]))
     expect Fraction.sum(costs.map(cost => cost else panic("it's out of range"))) == split.cost

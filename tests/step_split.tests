@@ -101,7 +101,7 @@ test "a battery takes a negative multiple" {
 }
 
 test "a pooled curve is one source, whose own sources needn't take multiples" {
-  halves = Pool(List.filled(2, source("0", "10", quadratic: "1"))).curve
+  halves = Pool(List.filled(2, source("0", "10", quadratic: "1"))).curve()
   split = Pool([halves, source("0", "10", "3")]).split_in_steps("5", step: "1")
   expect split.shares == ["3", "2"] and split.costs == ["4.5", "6"]
 }
