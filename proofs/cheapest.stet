@@ -187,7 +187,6 @@ proof fn same_slopes_same_costs(curve: Curve, sources: [Curve]) {
   claim has_costs_of_fair_shares(curve, sources)
 
   low = curve.low()
-  curve.start_cost()
   prove clears(sources, low, curve.slope(low))
   laws.differences(curve.cost(low), low, low)
   prove every x: Rational {

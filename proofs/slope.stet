@@ -90,9 +90,3 @@ internal proof fn Curve.slope_is_marginal_cost(self, x: Rational) {
     }
   }
 }
-
-internal proof fn Curve.start_cost(self) {
-  claim @allows(@low()) and @cost(@low()) == @pieces[0].cost(@low())
-
-  cost_in_piece(self, 0, @low())
-}

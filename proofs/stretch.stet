@@ -27,7 +27,6 @@ proof fn stretch_has_slope(stretch: Curve, whole: Curve, pool: Pool, index: Int,
 
   (before, after) = (pool.offers[index], pool.offers[index + 1])
   if before.passes(after, total) {
-    prove stretch.runs_between(before, after) and whole.runs_between(before, after)
     prove stretch.is_on_line(before, after, total) and whole.is_on_line(before, after, total)
   } else {
     stretch.slope_is_marginal_cost(total)
