@@ -64,7 +64,7 @@ demo/main.stet is a longer example, with three power plants. Build it with `stet
 | `curve.add(other)` | Both costs for the same amount, or none if the curves have no amount in common. |
 | `curve.with_charge(rate, start, end)` | A new curve, in which each unit in the band from `start` to `end` costs `rate` more. |
 | `Pool(curves)` | Pools the sources, ready to split any number of totals. |
-| `pool.curve()` | The cheapest cost for every total. It's an ordinary curve, so it can be a source in a larger pool. Each call works it out afresh, so keep the result if you need it again. |
+| `pool.curve()` | The cheapest cost for every total. It's an ordinary curve, so it can be a source in a larger pool, but see "Steps" below. Each call works it out afresh, so keep the result if you need it again. |
 | `pool.split(total)` | The `shares` in the sources' order, their `cost`, and the marginal `price`. It fails with `OutOfRange` if the sources can't meet the total. |
 | `pool.split_in_steps(total, step)` | The cheapest `shares` that are whole multiples of `step`, each source's own cost in `costs`, their sum as `cost`, and the `last_price` and `next_price`. |
 | `pool.reach_in_steps(step)` | The `low` and `high` ends of the totals that the sources can meet in such steps. |
@@ -80,6 +80,8 @@ A description that isn't a convex curve fails with a `Refusal`, which gives its 
 
 Each source takes all its steps that are priced below the last price. The steps still needed are shared in proportion to how many each has at exactly that price. Each gets the whole part of its portion, and those left over go one each to the largest fractional parts, and among equal ones to the source listed first.
 
+A pooled curve counts as one source in steps. Its share is a multiple, but its own sources may not be able to meet that in whole steps, and the cost can be too low for them. So if each source has to take whole steps, list them all in one pool. For example, two sources from 0 to 15 at 1 a unit and a grid at 5 share 30 in steps of 10 at a cost of 70. With the two as one pooled curve, it's given all 30 at a cost of 30, though they only reach 20 in such steps.
+
 The three calls fail with a `StepRefusal`, which prints as plain words. It's the first of these that applies:
 
 | Case | From | When |
@@ -91,6 +93,8 @@ The three calls fail with a `StepRefusal`, which prints as plain words. It's the
 | `:between_multiples(below, above)` | split | The total isn't a multiple. |
 
 **Numbers.** Where a `Fraction` is expected, write a literal such as `"2.5"` or `"100/3"`. At run time, use `Fraction(5)`, `Fraction(100, 3)`, `Fraction.read(text)` or `Fraction.from_float(x)`. A fraction has `add`, `sub`, `mul`, `div`, `compare`, `to_fixed(places)` and `to_float()`, and prints exactly.
+
+Don't work out costs in floats. A float is taken as the decimal that it prints as, with no tolerance, so rounding puts bends in a straight line, and most flat tariffs are then refused. For example, `0.01 * 70.0` is 0.7000000000000001, so points at 0, 10, … 100 with such costs fail with "the slope falls at 70". Convert the rate and the amounts first, and multiply the fractions, as in `rate.mul(amount)`. Or give the rate itself: `Curve.of_supply([Offer { price: "0.01", amount: "0" }, Offer { price: "0.01", amount: "100" }], "0")`.
 
 **Speed.** Pooling takes one sort and one pass, and a split one pass over the sources. A split in steps takes a few passes, however many steps the ranges hold, and a charge a few passes over the curve's pieces. But exact numbers get longer as more different quadratic terms overlap, so twice as many such sources take five to eight times as long to pool. Terms with few digits are much quicker than floats, which have up to 17.
 

@@ -119,6 +119,21 @@ test "points are refused at their first fault" {
   expect Curve.through(points(pairs)) fails refusal and refusal == expected
 }
 
+test "a flat tariff is refused if its costs are float products, but not if they're exact" {
+  rounded = List.filled_by(11, at => Point {
+    amount: Fraction(10 * at),
+    cost: Fraction.from_float(0.01 * F64(10 * at)) else panic("it's finite"),
+  })
+
+  expect Curve.through(rounded) fails refusal and refusal == :slope_falls("70")
+
+  rate = Fraction.from_float(0.01) else panic("it's finite")
+  exact = rounded.map(point => Point { ..point, cost: rate.mul(point.amount) })
+  offers = [Offer { price: rate, amount: "0" }, Offer { price: rate, amount: "100" }]
+  expect exact.map(point => point.cost) == List.filled_by(11, at => Fraction(at, 10))
+  expect Curve.through(exact) == Curve.of_supply(offers, start_cost: "0")
+}
+
 // The points are few and close together, so amounts often repeat and three are often in line.
 test "any points are joined, or refused where they first go wrong" (steps: List<(Small, Small)>) {
   var pairs: List<(Int, Int)> = [(0, 0)], expected: Refusal? = none

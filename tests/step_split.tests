@@ -106,6 +106,17 @@ test "a pooled curve is one source, whose own sources needn't take multiples" {
   expect split.shares == ["3", "2"] and split.costs == ["4.5", "6"]
 }
 
+test "a pool inside a pool can get a share that its own sources can't meet in steps" {
+  (pair, dear) = (List.filled(2, source("0", "15", linear: "1")), source("0", "100", linear: "5"))
+  nested = Pool([Pool(pair).curve(), dear]).split_in_steps("30", step: "10")
+  expect nested.shares == ["30", "0"] and nested.cost == Fraction(30)
+  expect Pool(pair).split_in_steps("30", step: "10") fails refusal
+    and refusal == :out_of_reach("30", Range { low: "0", high: "20" })
+
+  flat = Pool(pair + [dear]).split_in_steps("30", step: "10")
+  expect flat.shares == ["10", "10", "10"] and flat.cost == Fraction(70)
+}
+
 test "ranges of 10^15 steps, or of more than fit in a word, are split at once" {
   n = Fraction.read(each("1e15", "1e40")) else panic("it's a number")
   pool = Pool([source("0", n, quadratic: "1"), source("0", n, quadratic: "2"), source("0", n, n)])
