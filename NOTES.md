@@ -22,6 +22,7 @@ None.
 - In the ordinary split, amounts divide freely, and tied sources each take the same part of the stretch over which they're tied.
 - No source switches off, so one whose range starts above 0 always runs. A range has two ends, and includes both.
 - There's no tolerance for a float's rounding. So points on the line `0.1 * x`, worked out in floats, are refused at 3, where the cost is 0.30000000000000004.
+- Pooling and splitting 100,000 straight sources made from float points takes under 10 s and 1 GB, freely or in steps, even if each is charged or cut short. Only `pool.curve()` may be slow and large for such a fleet, so no other call may need it.
 - Nothing is rounded to make pooling quicker, and reading has no limit on digits. A million take about 6 s.
 - Amounts, costs and prices may be negative, as for a battery that charges.
 - A piece that bends down is refused at its start, where its slope begins to fall.

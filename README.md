@@ -96,16 +96,25 @@ The three calls fail with a `StepRefusal`, which prints as plain words. It's the
 
 Don't work out costs in floats. A float is taken as the decimal that it prints as, with no tolerance, so rounding puts bends in a straight line, and most flat tariffs are then refused. For example, `0.01 * 70.0` is 0.7000000000000001, so points at 0, 10, … 100 with such costs fail with "the slope falls at 70". Convert the rate and the amounts first, and multiply the fractions, as in `rate.mul(amount)`. Or give the rate itself: `Curve.of_supply([Offer { price: "0.01", amount: "0" }, Offer { price: "0.01", amount: "100" }], "0")`.
 
-**Speed.** Pooling takes one sort and one pass, and a split one pass over the sources. A split in steps takes a few passes, however many steps the ranges hold, and a charge a few passes over the curve's pieces. But exact numbers get longer as more different quadratic terms overlap, so twice as many such sources take five to eight times as long to pool. Terms with few digits are much quicker than floats, which have up to 17.
+**Speed.** Pooling takes one sort and one pass over the sources' pieces, and a split a few passes over the sources. So does a split in steps, however many steps the ranges hold. A charge takes a few passes over the curve's pieces. Beyond that, the time depends on how long the exact numbers get.
 
-| Sources, all different | Pooling | One split | One in steps |
-|-|-|-|-|
-| 100,000 straight | 0.5 s | 0.2 s | 0.8 s |
-| 1,000 quadratic, with five-digit terms | 0.6 s | 0.01 s | 0.02 s |
-| 100 quadratic, from floats | 0.04 s | 0.002 s | 0.002 s |
-| 1,000 quadratic, from floats | 8 s | 0.07 s | 0.07 s |
+| Sources, all different | Pooling | One split | One in steps | `pool.curve()` |
+|-|-|-|-|-|
+| 100,000 straight, through float points | 0.3 s | 0.2 s | 2 s | 0.4 s |
+| The same, each with an overtime charge | 0.5 s | 0.3 s | 3 s | too large |
+| The same, each cut short by `add` | 0.2 s | up to 2 s | up to 3 s | too large |
+| 1,000 quadratic, with five-digit terms | 0.07 s | 0.02 s | 0.02 s | 0.5 s |
+| 100 quadratic, from floats | 0.005 s | 0.002 s | 0.003 s | 0.03 s |
+| 1,000 quadratic, from floats | 1 s | 0.08 s | 0.07 s | 6 s |
+| 1,000 of ten offers each, with two decimal places | 0.04 s | 0.01 s | 0.03 s | 0.04 s |
+| 1,000 of ten offers each, from floats | 9 s | 0.15 s | 0.2 s | 55 s |
 
-Adding curves one after another slows down in the same way. With 20 points from floats in each, 100 curves took 0.3 s, and 400 took 16 s.
+Pooling and splitting any of these takes under 300 MB. The last row's curve takes 1 GB.
+- **Quadratic pieces.** The time goes by the number of pieces, and not of sources, and by how many different ones overlap in price, and their digits. Ten rising offers make nine pieces. Twice as many overlapping sources take up to eight times as long to pool and to make a curve of. Numbers with few digits are much quicker than floats, which have up to 17.
+- **The whole curve of a big straight fleet.** If sources that were made from points are charged or cut short between those points, each corner of the pooled curve has a very long cost. With overtime, `pool.curve()` took 2.5 s and 1 GB for 10,000 sources, and 10 s and 3.6 GB for 20,000. Twice as many take four times the time and memory, so 100,000 would need about 90 GB. Splits never make that curve.
+- **Amounts that aren't decimals.** If each source's range ends at a fraction with its own long denominator, such as one float divided by another, pooling itself grows in that way. 10,000 such sources took 1 s and 1 GB.
+
+Adding curves one after another also makes the numbers longer. With 20 points from floats in each, 100 curves took 0.3 s, and 400 took 16 s.
 
 ## What's proved
 At a price, an amount *earns* the price times the amount, less its cost.
@@ -149,7 +158,7 @@ At a price, an amount *earns* the price times the amount, less its cost.
 - Adding, subtracting, multiplying, dividing and comparing fractions is exact.
 - Every fraction is in its lowest terms, so two are `==` exactly if they're the same number.
 
-**No panics.** Making a curve or a pool, `cost_at`, `slope_at`, `supply_at`, `supply`, `add`, `with_charge`, `split` and the three calls in steps always end, and never panic. The `panic` calls in them are proved to be unreachable.
+**No panics.** Making a curve, a pool or a pooled curve, `cost_at`, `slope_at`, `supply_at`, `supply`, `add`, `with_charge`, `split` and the three calls in steps always end, and never panic. The `panic` calls in them are proved to be unreachable.
 
 **Where the proofs stop.** They say nothing about speed, and assume that neither the memory nor the stack runs out. They rely on the claims of Stet's standard library and of `big`, its package for long integers, which are proved separately. They start from fractions, so they don't cover getting a number in from text or a float, or out again. Dividing a fraction by 0, or giving it 0 as a denominator, is checked at run time, and panics.
 
@@ -158,6 +167,7 @@ At a price, an amount *earns* the price times the amount, less its cost.
 - The words of a refusal, and which one is given if a piece or an offer has two faults.
 - The rule of thumb under "Calls" for which charges make the slope fall, by the rate's sign and the size of a corner.
 - How much work a call takes when its numbers are long or its steps are many, which test/work.sh counts.
+- That pooling and splitting a fleet of straight sources takes memory in proportion to its size, which test/memory.sh counts. test/fleets.stet checks the answers for fleets of 100,000, but the times above were measured by hand.
 - The demo, and the example above, which test/readme.sh runs.
 
 The tests also check the proved rules in other ways, in case a claim is itself wrong. Generated curves are compared with the area under their slope, and generated pools with a search over pairs of pieces. Splits in steps are compared with a search over every way to meet each total, and with a list of every step. Charges are compared with a count of each amount's units, and their refusals with the costs just either side of each edge.
