@@ -102,7 +102,7 @@ Don't work out costs in floats. A float is taken as the decimal that it prints a
 |-|-|-|-|-|
 | 100,000 straight, through float points | 0.3 s | 0.2 s | 2 s | 0.4 s |
 | The same, each with an overtime charge | 0.5 s | 0.3 s | 3 s | too large |
-| The same, each cut short by `add` | 0.2 s | up to 2 s | up to 3 s | too large |
+| The same, each cut short by `add` | 0.2 s | up to 2 s | up to 4 s | too large |
 | 1,000 quadratic, with five-digit terms | 0.07 s | 0.02 s | 0.02 s | 0.5 s |
 | 100 quadratic, from floats | 0.005 s | 0.002 s | 0.003 s | 0.03 s |
 | 1,000 quadratic, from floats | 1 s | 0.08 s | 0.07 s | 6 s |
