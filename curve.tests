@@ -1,12 +1,5 @@
 import ./tests/sketch { Sketch, Small, amounts_in }
-
-// It costs 2 a unit up to 10, and then its slope steps up to 3 and climbs to 5.
-fn generator() -> Curve {
-  Curve([
-    Piece { start: "0", end: "10", constant: "5", linear: "2" },
-    Piece { start: "10", end: "20", constant: "5", linear: "1", quadratic: "0.1" },
-  ])
-}
+import ./tests/sources { generator }
 
 fn ramp(start: Fraction, end: Fraction) -> Piece { Piece { start, end, linear: "2" } }
 
@@ -16,21 +9,22 @@ fn refusal_of(pieces: [Piece]) -> Refusal? {
 }
 
 test "a curve costs what its pieces say" {
-  curve = generator()
+  curve = generator(start: "0")
   expect curve.range() == Range { low: "0", high: "20" }
   expect curve.cost_at("0") == Fraction(5) and curve.cost_at("10") == Fraction(25)
   expect curve.cost_at("15") == Fraction(85, 2) and curve.cost_at("20") == Fraction(65)
 }
 
 test "the slope at a corner is the one before it" {
-  curve = generator()
+  curve = generator(start: "0")
   expect curve.slope_at("0") == Fraction(2) and curve.slope_at("10") == Fraction(2)
   expect curve.slope_at("15") == Fraction(4) and curve.slope_at("20") == Fraction(5)
 }
 
 test "an amount that's out of range has no cost or slope" {
   amount = each(Fraction(-1, 1000), Fraction(20_001, 1000))
-  expect generator().cost_at(amount) is none and generator().slope_at(amount) is none
+  expect generator(start: "0").cost_at(amount) is none
+    and generator(start: "0").slope_at(amount) is none
 }
 
 test "a slope that falls at a corner is refused there, however slightly it falls" {

@@ -1,7 +1,5 @@
 import loadshare { Curve, Fraction, Piece, Pool, Range, Split, StepSplit }
-import ./steps { engine, grid, source }
-
-fn with_overtime(curve: Curve) -> Curve { curve.with_charge("2", start: "60", end: "200") }
+import ./sources { engine, grid, source }
 
 fn costs_at(curve: Curve, amounts: [Fraction]) -> List<Fraction> {
   amounts.map(amount => curve.cost_at(amount) else panic("{amount} is in range"))
@@ -18,7 +16,7 @@ test "a tax on every unit raises the whole slope" {
 }
 
 test "overtime makes a corner where it starts" {
-  curve = with_overtime(engine())
+  curve = engine().with_charge("2", start: "60", end: "200")
   expect costs_at(curve, ["60", "80", "100"]) == ["278", "442", "630"]
   expect curve.supply_at("6") == only("60") and curve.supply_at("7.6") == only("60")
   expect curve.supply_at("8.2") == only("70")
@@ -30,7 +28,7 @@ test "overtime makes a corner where it starts" {
 test "a subsidy covers the first units, and another charge can go on top" {
   subsidized = engine().with_charge("-1", start: "0", end: "30")
   expect costs_at(subsidized, ["10", "30", "100"]) == ["63", "107", "520"]
-  expect with_overtime(subsidized).cost_at("80") == Fraction(412)
+  expect subsidized.with_charge("2", start: "60", end: "200").cost_at("80") == Fraction(412)
 }
 
 test "below 0, the sign turns over" {

@@ -1,5 +1,5 @@
-// Convex curves for generated tests. Their numbers are few and small, so that the corners and
-// slopes of different curves often coincide.
+// Convex curves, pools and step sizes for generated tests. Their numbers are few and small, so that
+// the corners and slopes of different curves often coincide.
 
 import ../curve { Curve }
 import ../fraction { Fraction }
@@ -65,3 +65,20 @@ pub fn amounts_in(curve: Curve) -> List<Fraction> {
 pub data Fleet { sketches: List<Sketch> } where sketches.size <= 4
 
 pub fn Fleet.curves(self) -> List<Curve> { @sketches.map(sketch => sketch.curve()) }
+
+// A sketch's corners are at halves, so some of these sizes meet them and some step across them.
+pub table Step | size: Fraction {
+  quarter      | "1/4"
+  third        | "1/3"
+  half         | "1/2"
+  one          | "1"
+  four_thirds  | "4/3"
+  three        | "3"
+}
+
+// Returns a sketched curve's allowed multiples, in order. Its range lies between -3 and 11.
+pub fn multiples_in(curve: Curve, step: Fraction) -> List<Fraction> {
+  List
+    .filled_by(57, index => step.mul(Fraction(index - 12)))
+    .filter(amount => curve.range().has(amount))
+}

@@ -1,10 +1,7 @@
 import loadshare { Curve, Fraction, OutOfRange, Piece, Pool, Range, Split }
 import random
 import ./sketch { Fleet, amounts_in }
-
-fn straight(start: Fraction, end: Fraction, slope: Fraction) -> Curve {
-  Curve([Piece { start, end, linear: slope }])
-}
+import ./sources { source }
 
 // Wood and Wollenberg's three generators, from Power Generation, Operation, and Control.
 test "a textbook's dispatch is found" {
@@ -26,35 +23,34 @@ test "a textbook's dispatch is found" {
 }
 
 test "thirds add up exactly" {
-  source = Curve([Piece { start: "0", end: "50", quadratic: "1" }])
-  expect Pool([source, source, source]).split("100")
+  expect Pool(List.filled(3, source("0", "50", quadratic: "1"))).split("100")
     == Split { shares: ["100/3", "100/3", "100/3"], cost: "10000/3", price: "200/3" }
 }
 
 test "tied sources each take the same part of their tied stretch" {
-  pool = Pool([straight("0", "10", "2"), straight("0", "4", "1"), straight("5", "35", "2")])
+  pool = Pool([source("0", "10", "2"), source("0", "4", "1"), source("5", "35", "2")])
   expect pool.split("29") == Split { shares: ["5", "4", "20"], cost: "54", price: "2" }
 }
 
 test "at a corner, the price is that of the last unit made" {
-  pool = Pool([straight("0", "10", "5"), straight("0", "4", "1")])
+  pool = Pool([source("0", "10", "5"), source("0", "4", "1")])
   expect pool.split("4").price == Fraction(1) and pool.split("4.001").price == Fraction(5)
   expect pool.split("0").price == Fraction(1) and pool.split("14").price == Fraction(5)
 }
 
 test "a source with no choice doesn't set the price of the lowest or the highest total" {
   slope = each(Fraction(-2), Fraction(2))
-  pool = Pool([Curve.fixed("3", "9"), straight("0", "4", slope)])
+  pool = Pool([Curve.fixed("3", "9"), source("0", "4", slope)])
   expect pool.split(each(Fraction(3), Fraction(7))).price == slope
 }
 
 test "a source with a negative amount takes in what the others make" {
-  pool = Pool([straight("0", "10", "1"), straight("-4", "4", "3")])
+  pool = Pool([source("0", "10", "1"), source("-4", "4", "3")])
   expect pool.split("5") == Split { shares: ["9", "-4"], cost: "-3", price: "1" }
 }
 
 test "a total that the sources can't meet is refused" {
-  pool = Pool([straight("1", "2", "1"), Curve.fixed("3", "9")])
+  pool = Pool([source("1", "2", "1"), Curve.fixed("3", "9")])
   total = each(Fraction(3999, 1000), Fraction(5001, 1000))
   expect pool.split(total) fails problem
     and problem == OutOfRange { total, range: Range { low: "4", high: "5" } }
@@ -123,7 +119,7 @@ test "a hundred sources of very different sizes are still split exactly" {
   pool = Pool(sources)
   pooled = pool.curve()
   expect Pool(sources.reversed()).curve() == pooled
-  expect pooled.range().high == Fraction.sum(sources.map(source => source.range().high))
+  expect pooled.range().high == Fraction.sum(sources.map(curve => curve.range().high))
   for piece in pooled.pieces.chunks(20).map(pieces => pieces[0]) {
     total = piece.start.add(piece.end).div("2")
     split = pool.split(total)

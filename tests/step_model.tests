@@ -3,8 +3,7 @@
 
 import loadshare { Curve, Fraction, Piece, Pool }
 import random
-import ./sketch { Fleet }
-import ./steps { Step, multiples_in }
+import ./sketch { Fleet, Step, multiples_in }
 
 // A source's allowed multiples, in order, and what each costs.
 data Menu { amounts: List<Fraction>, costs: List<Fraction> }

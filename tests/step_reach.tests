@@ -1,6 +1,6 @@
 import loadshare { Fraction, Pool, Range }
-import ./sketch { Fleet }
-import ./steps { Step, battery_and_plant, multiples_in, source, uneven_pair }
+import ./sketch { Fleet, Step, multiples_in }
+import ./sources { battery_and_plant, source, uneven_pair }
 
 test "each source's ends are moved in to its multiples" {
   expect Pool(uneven_pair()).reach_in_steps("1") == Range { low: "3", high: "7" }

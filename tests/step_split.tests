@@ -1,5 +1,5 @@
 import loadshare { Curve, Fraction, Pool, Range, StepSplit }
-import ./steps { battery_and_plant, engine, grid, source, uneven_pair }
+import ./sources { battery_and_plant, engine, grid, source, uneven_pair }
 
 test "an engine and a grid share a load in steps" {
   pool = Pool([engine(), grid()])

@@ -1,6 +1,6 @@
 import loadshare { Fraction, Range }
-import ./sketch { Sketch }
-import ./steps { Step, engine, grid, multiples_in }
+import ./sketch { Sketch, Step, multiples_in }
+import ./sources { engine, grid }
 
 test "a quadratic source supplies two multiples only at the price of the step between them" {
   expect engine().supply_in_steps("5.9", step: "10") == Range { low: "60", high: "70" }

@@ -1,20 +1,13 @@
 import loadshare { Curve, Fraction, Offer, Piece, Range, Refusal }
 import ./sketch { Rise, Sketch, amounts_in }
-
-// It costs 2 a unit up to 10, and then its slope steps up to 3 and climbs to 5.
-fn generator() -> Curve {
-  Curve([
-    Piece { start: "4", end: "10", constant: "5", linear: "2" },
-    Piece { start: "10", end: "20", constant: "5", linear: "1", quadratic: "0.1" },
-  ])
-}
+import ./sources { generator }
 
 fn offers(pairs: [(Int, Int)]) -> List<Offer> {
   pairs.map(((price, amount)) => Offer { price: Fraction(price), amount: Fraction(amount) })
 }
 
 test "the amount supplied rises with the price" {
-  curve = generator()
+  curve = generator(start: "4")
   expect curve.supply_at("-100") == Range { low: "4", high: "4" }
   expect curve.supply_at("2") == Range { low: "4", high: "10" }
   expect curve.supply_at("2.5") == Range { low: "10", high: "10" }
@@ -44,7 +37,7 @@ fn profit(sketch: Sketch, amount: Fraction, price: Fraction) -> Fraction {
 }
 
 test "a supply curve lists its corners" {
-  expect generator().supply() == offers([(2, 4), (2, 10), (3, 10), (5, 20)])
+  expect generator(start: "4").supply() == offers([(2, 4), (2, 10), (3, 10), (5, 20)])
   expect Curve.fixed("7", "1").supply() == offers([(0, 7)])
 }
 
@@ -55,7 +48,7 @@ test "turning a curve around and back gives the same curve" (sketch: Sketch) {
 
 test "offers that add nothing don't change the curve" {
   padded = offers([(1, 4), (2, 4), (2, 6), (2, 6), (2, 10), (3, 10), (4, 15), (5, 20), (9, 20)])
-  expect Curve.of_supply(padded, "13") == generator()
+  expect Curve.of_supply(padded, "13") == generator(start: "4")
 }
 
 test "offers are refused at their first fault" {

@@ -1,4 +1,4 @@
-// Sources for the tests of steps, and a slow model that lists a curve's multiples.
+// Small sources, written by hand, that several files of tests share.
 
 import loadshare { Curve, Fraction, Piece, Point }
 
@@ -32,19 +32,10 @@ pub fn grid() -> Curve {
   ])
 }
 
-// A sketch's corners are at halves, so some of these sizes meet them and some step across them.
-pub table Step | size: Fraction {
-  quarter      | "1/4"
-  third        | "1/3"
-  half         | "1/2"
-  one          | "1"
-  four_thirds  | "4/3"
-  three        | "3"
-}
-
-// Returns a sketched curve's allowed multiples, in order. Its range lies between -3 and 11.
-pub fn multiples_in(curve: Curve, step: Fraction) -> List<Fraction> {
-  List
-    .filled_by(57, index => step.mul(Fraction(index - 12)))
-    .filter(amount => curve.range().has(amount))
+// It costs 2 a unit from `start` up to 10, and then its slope steps up to 3 and climbs to 5.
+pub fn generator(start: Fraction) -> Curve {
+  Curve([
+    Piece { start, end: "10", constant: "5", linear: "2" },
+    Piece { start: "10", end: "20", constant: "5", linear: "1", quadratic: "0.1" },
+  ])
 }
