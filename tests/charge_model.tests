@@ -1,7 +1,7 @@
 // Compares charges with a slow model, which goes through an amount's units half a unit at a time.
 
 import loadshare { Curve, Fraction, Pool }
-import ./sketch { Fleet, Sketch, Small, Stretch, amounts_in }
+import ./sketch { PoolSketch, Sketch, Small, Stretch, amounts_in }
 
 // A sketch's range lies between -3 and 11, and its corners are at halves.
 type Halves = Int where -8 <= it <= 24
@@ -60,8 +60,8 @@ test "each charge adds what the model says, or is refused where the slope falls"
   for charge in charges { curve = checked_charge(curve, charge) }
 }
 
-test "so does a charge on a pooled curve" (fleet: Fleet, charge: Charge) {
-  _ = checked_charge(Pool(fleet.curves()).curve(), charge)
+test "so does a charge on a pooled curve" (sketch: PoolSketch, charge: Charge) {
+  _ = checked_charge(Pool(sketch.curves()).curve(), charge)
 }
 
 // Its range runs from -1 to 1.5. Its slope rises by 2 at -0.5, and by 1 at 0.5.

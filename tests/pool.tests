@@ -1,6 +1,6 @@
 import loadshare { Curve, Fraction, Piece, Pool }
 import random
-import ./sketch { Fleet, Sketch, amounts_in }
+import ./sketch { PoolSketch, Sketch, amounts_in }
 
 test "straight pieces are used from the cheapest up" {
   dear = Curve([Piece { start: "1", end: "5", linear: "3" }])
@@ -25,9 +25,9 @@ test "a pool of nothing meets only a total of 0" {
 }
 
 test "a pool keeps its sources, and reaches from their lowest total to their highest" (
-  fleet: Fleet,
+  sketch: PoolSketch,
 ) {
-  curves = fleet.curves()
+  curves = sketch.curves()
   pool = Pool(curves)
   expect pool.sources == curves and pool == Pool(curves)
   expect pool.curve().range().low == Fraction.sum(curves.map(curve => curve.range().low))
@@ -38,23 +38,23 @@ test "a pool of one source has that source's curve" (sketch: Sketch) {
   expect Pool([sketch.curve()]).curve() == sketch.curve()
 }
 
-test "pooling gives the same curve in any order" (fleet: Fleet, seed: u64) {
-  var shuffled = fleet.curves(), rng = random.new(seed)
+test "pooling gives the same curve in any order" (sketch: PoolSketch, seed: u64) {
+  var shuffled = sketch.curves(), rng = random.new(seed)
   rng.shuffle(edit shuffled)
-  expect Pool(shuffled).curve() == Pool(fleet.curves()).curve()
+  expect Pool(shuffled).curve() == Pool(sketch.curves()).curve()
 }
 
-test "pooling gives the same curve in any grouping" (fleet: Fleet) {
-  curves = fleet.curves()
+test "pooling gives the same curve in any grouping" (sketch: PoolSketch) {
+  curves = sketch.curves()
   for cut in 0..=curves.size {
     expect Pool([Pool(curves[..cut]).curve(), Pool(curves[cut..]).curve()]).curve()
       == Pool(curves).curve()
   }
 }
 
-test "a pool's cost is the least that a search finds" (fleet: Fleet, extra: Sketch) {
-  without = Pool(fleet.curves()).curve()
-  pooled = Pool(fleet.curves() + [extra.curve()]).curve()
+test "a pool's cost is the least that a search finds" (sketch: PoolSketch, extra: Sketch) {
+  without = Pool(sketch.curves()).curve()
+  pooled = Pool(sketch.curves() + [extra.curve()]).curve()
   beyond = [pooled.range().low.sub("1e-9"), pooled.range().high.add("1e-9")]
   for total in amounts_in(pooled) + beyond {
     expect pooled.cost_at(total) == cheapest_by_search(without, extra.curve(), total)

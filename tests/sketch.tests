@@ -62,9 +62,9 @@ pub fn amounts_in(curve: Curve) -> List<Fraction> {
   amounts
 }
 
-pub data Fleet { sketches: List<Sketch> } where sketches.size <= 4
+pub data PoolSketch { sources: List<Sketch> } where sources.size <= 4
 
-pub fn Fleet.curves(self) -> List<Curve> { @sketches.map(sketch => sketch.curve()) }
+pub fn PoolSketch.curves(self) -> List<Curve> { @sources.map(sketch => sketch.curve()) }
 
 // A sketch's corners are at halves, so some of these sizes meet them and some step across them.
 pub table Step | size: Fraction {

@@ -1,6 +1,6 @@
 import loadshare { Curve, Fraction, OutOfRange, Piece, Pool, Range, Split }
 import random
-import ./sketch { Fleet, amounts_in }
+import ./sketch { PoolSketch, amounts_in }
 import ./sources { source }
 
 // Wood and Wollenberg's three generators, from Power Generation, Operation, and Control.
@@ -61,19 +61,19 @@ test "a pool of nothing splits a total of 0" {
   expect Pool([]).split("0") == Split { shares: [], cost: "0", price: "0" }
 }
 
-test "the shares are in range, add up, and cost what the pooled curve says" (fleet: Fleet) {
-  pool = Pool(fleet.curves())
+test "the shares are in range, add up, and cost what the pooled curve says" (sketch: PoolSketch) {
+  pool = Pool(sketch.curves())
   pooled = pool.curve()
   for total in amounts_in(pooled) {
     split = pool.split(total)
     expect split.shares.size == pool.sources.size and Fraction.sum(split.shares) == total
-    expect cost_of(fleet, split.shares) == split.cost and pooled.cost_at(total) == split.cost
+    expect sketch.cost_of(split.shares) == split.cost and pooled.cost_at(total) == split.cost
     expect pooled.slope_at(total) == split.price
   }
 }
 
-test "no shift between two sources lowers the cost" (fleet: Fleet, pick: u8) {
-  pool = Pool(fleet.curves())
+test "no shift between two sources lowers the cost" (sketch: PoolSketch, pick: u8) {
+  pool = Pool(sketch.curves())
   totals = amounts_in(pool.curve())
   split = pool.split(totals[Int(pick) % totals.size])
   for giver in 0..split.shares.size {
@@ -82,24 +82,24 @@ test "no shift between two sources lowers the cost" (fleet: Fleet, pick: u8) {
         var shares = copy split.shares
         shares[giver] = shares[giver].sub(shift)
         shares[taker] = shares[taker].add(shift)
-        if cost_of(fleet, shares) is some(cost) { expect split.cost.is_at_most(cost) }
+        if sketch.cost_of(shares) is some(cost) { expect split.cost.is_at_most(cost) }
       }
     }
   }
 }
 
-test "a source's share doesn't depend on its place in the list" (fleet: Fleet) {
-  forward = Pool(fleet.curves())
-  backward = Pool(fleet.curves().reversed())
+test "a source's share doesn't depend on its place in the list" (sketch: PoolSketch) {
+  forward = Pool(sketch.curves())
+  backward = Pool(sketch.curves().reversed())
   for total in amounts_in(forward.curve()) {
     expect backward.split(total).shares.reversed() == forward.split(total).shares
   }
 }
 
-// Returns none if a share is out of its source's range.
-fn cost_of(fleet: Fleet, shares: [Fraction]) -> Fraction? {
+// Goes by the sketches' own model of their costs. Returns none if a share is out of its range.
+fn PoolSketch.cost_of(self, shares: [Fraction]) -> Fraction? {
   var cost = Fraction(0)
-  for index, sketch in fleet.sketches {
+  for index, sketch in @sources {
     if not sketch.curve().range().has(shares[index]) { return none }
     cost = cost.add(sketch.cost_at(shares[index]))
   }

@@ -3,7 +3,7 @@
 
 import loadshare { Curve, Fraction, Piece, Pool }
 import random
-import ./sketch { Fleet, Step, multiples_in }
+import ./sketch { PoolSketch, Step, multiples_in }
 
 // A source's allowed multiples, in order, and what each costs.
 data Menu { amounts: List<Fraction>, costs: List<Fraction> }
@@ -73,8 +73,8 @@ fn expect_models_agree(curves: List<Curve>, step: Fraction) {
   }
 }
 
-test "every total within reach is split as the models say" (fleet: Fleet, step: Step) {
-  expect_models_agree(usable(fleet.curves(), step.size), step.size)
+test "every total within reach is split as the models say" (sketch: PoolSketch, step: Step) {
+  expect_models_agree(usable(sketch.curves(), step.size), step.size)
 }
 
 // With this many sources, the ordinary split is many steps from the answer.
@@ -90,8 +90,8 @@ test "many sources with uneven ends are split as the models say" {
   expect_models_agree(curves, "1")
 }
 
-test "another order moves a share by at most a step" (fleet: Fleet, step: Step, seed: u8) {
-  curves = usable(fleet.curves(), step.size)
+test "another order moves a share by at most a step" (sketch: PoolSketch, step: Step, seed: u8) {
+  curves = usable(sketch.curves(), step.size)
   var rng = random.new(seed), order = List.filled_by(curves.size, at => at)
   rng.shuffle(edit order)
 

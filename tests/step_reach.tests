@@ -1,5 +1,5 @@
 import loadshare { Fraction, Pool, Range }
-import ./sketch { Fleet, Step, multiples_in }
+import ./sketch { PoolSketch, Step, multiples_in }
 import ./sources { battery_and_plant, source, uneven_pair }
 
 test "each source's ends are moved in to its multiples" {
@@ -23,8 +23,11 @@ test "a reach's step size has to be above 0, even with no sources" {
   expect pool.reach_in_steps(step) fails refusal and refusal == :step_not_positive(step)
 }
 
-test "the reach is from all the lowest multiples to all the highest" (fleet: Fleet, step: Step) {
-  pool = Pool(fleet.curves())
+test "the reach is from all the lowest multiples to all the highest" (
+  sketch: PoolSketch,
+  step: Step,
+) {
+  pool = Pool(sketch.curves())
   choices = pool.sources.map(curve => multiples_in(curve, step.size))
   if choices.find_where(amounts => amounts.is_empty()) is some(position) {
     expect pool.reach_in_steps(step.size) fails refusal
