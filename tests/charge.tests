@@ -1,9 +1,6 @@
 import loadshare { Curve, Fraction, Piece, Pool, Range, Split, StepSplit }
+import ./checks { cost_of }
 import ./sources { engine, grid, source }
-
-fn costs_at(curve: Curve, amounts: [Fraction]) -> List<Fraction> {
-  amounts.map(amount => curve.cost_at(amount) else panic("{amount} is in range"))
-}
 
 fn only(amount: Fraction) -> Range { Range { low: amount, high: amount } }
 
@@ -17,7 +14,9 @@ test "a tax on every unit raises the whole slope" {
 
 test "overtime makes a corner where it starts" {
   curve = engine().with_charge("2", start: "60", end: "200")
-  expect costs_at(curve, ["60", "80", "100"]) == ["278", "442", "630"]
+  expect cost_of(curve, "60") == "278"
+  expect cost_of(curve, "80") == "442"
+  expect cost_of(curve, "100") == "630"
   expect curve.supply_at("6") == only("60") and curve.supply_at("7.6") == only("60")
   expect curve.supply_at("8.2") == only("70")
 
@@ -27,14 +26,18 @@ test "overtime makes a corner where it starts" {
 
 test "a subsidy covers the first units, and another charge can go on top" {
   subsidized = engine().with_charge("-1", start: "0", end: "30")
-  expect costs_at(subsidized, ["10", "30", "100"]) == ["63", "107", "520"]
+  expect cost_of(subsidized, "10") == "63"
+  expect cost_of(subsidized, "30") == "107"
+  expect cost_of(subsidized, "100") == "520"
   expect subsidized.with_charge("2", start: "60", end: "200").cost_at("80") == Fraction(412)
 }
 
 test "below 0, the sign turns over" {
   battery = source("-5", "5", linear: "4", quadratic: "0.5")
   curve = battery.with_charge("-1", start: "-10", end: "0")
-  expect costs_at(curve, ["-3", "0", "3"]) == ["-4.5", "0", "16.5"]
+  expect cost_of(curve, "-3") == "-4.5"
+  expect cost_of(curve, "0") == "0"
+  expect cost_of(curve, "3") == "16.5"
   expect curve.supply_at("3.5") == only("0")
 }
 
@@ -94,6 +97,8 @@ test "a corner makes up for a drop in slope that's no larger than its own rise" 
 
 test "rising tiers go on from the highest down" {
   tiered = engine().with_charge("3", start: "80", end: "100").with_charge("2", "60", "80")
-  expect costs_at(tiered, ["60", "80", "100"]) == ["278", "442", "650"]
+  expect cost_of(tiered, "60") == "278"
+  expect cost_of(tiered, "80") == "442"
+  expect cost_of(tiered, "100") == "650"
   expect engine().with_charge("2", "60", "80") fails refusal and refusal == :slope_falls("80")
 }

@@ -3,6 +3,7 @@
 
 import loadshare { Curve, Fraction, Piece, Point, Pool }
 import random
+import ./checks { checked_split, cost_of }
 import ./fleet { charged, cut_to, exact, plain_fleet, with_overtime }
 
 // Their marginal costs all overlap.
@@ -86,10 +87,6 @@ fn added_up(curves: [Curve]) -> Curve {
   sum
 }
 
-fn cost_of(curve: Curve, amount: Fraction) -> Fraction {
-  curve.cost_at(amount) else panic("{amount} is in range")
-}
-
 // Pools the sources, and splits a total near the middle of their range, freely and in steps.
 fn share_load(sources: List<Curve>) -> List<Fraction> {
   (pool, step) = (Pool(sources), Fraction(1))
@@ -105,10 +102,7 @@ test "measured curves add up exactly" {
 }
 
 test "measured sources are split exactly" {
-  (pool, total) = (Pool(generators(20)), Fraction(each(1000, 3000, 6000)))
-  split = pool.split(total)
-  costs = List.filled_by(20, index => cost_of(pool.sources[index], split.shares[index]))
-  expect Fraction.sum(split.shares) == total and Fraction.sum(costs) == split.cost
+  _ = checked_split(Pool(generators(20)), Fraction(each(1000, 3000, 6000)))
 }
 
 test "a thousand generators are split in steps, and no step is worth moving" {
@@ -136,9 +130,7 @@ test "a thousand generators are split in steps, and no step is worth moving" {
 test "a fleet with overtime or a rebate costs what its shares do" {
   (plain, total) = (plain_fleet(300), Fraction(each(0, 700, 15_000)))
   fleet = each(with_overtime(plain), charged(plain, "-1", "0", "4"))
-  split = Pool(fleet).split(total)
-  costs = List.filled_by(fleet.size, index => cost_of(fleet[index], split.shares[index]))
-  expect Fraction.sum(split.shares) == total and Fraction.sum(costs) == split.cost
+  _ = checked_split(Pool(fleet), total)
 }
 
 test "a fleet's cost in steps is what its shares cost, one after another" {

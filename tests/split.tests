@@ -1,5 +1,6 @@
 import loadshare { Curve, Fraction, OutOfRange, Piece, Pool, Range, Split }
 import random
+import ./checks { checked_split }
 import ./sketch { PoolSketch, amounts_in }
 import ./sources { source }
 
@@ -65,9 +66,8 @@ test "the shares are in range, add up, and cost what the pooled curve says" (ske
   pool = Pool(sketch.curves())
   pooled = pool.curve()
   for total in amounts_in(pooled) {
-    split = pool.split(total)
-    expect split.shares.size == pool.sources.size and Fraction.sum(split.shares) == total
-    expect sketch.cost_of(split.shares) == split.cost and pooled.cost_at(total) == split.cost
+    split = checked_split(pool, total)
+    expect sketch.modeled_cost(split.shares) == split.cost and pooled.cost_at(total) == split.cost
     expect pooled.slope_at(total) == split.price
   }
 }
@@ -82,7 +82,7 @@ test "no shift between two sources lowers the cost" (sketch: PoolSketch, pick: u
         var shares = copy split.shares
         shares[giver] = shares[giver].sub(shift)
         shares[taker] = shares[taker].add(shift)
-        if sketch.cost_of(shares) is some(cost) { expect split.cost.is_at_most(cost) }
+        if sketch.modeled_cost(shares) is some(cost) { expect split.cost.is_at_most(cost) }
       }
     }
   }
@@ -96,8 +96,8 @@ test "a source's share doesn't depend on its place in the list" (sketch: PoolSke
   }
 }
 
-// Goes by the sketches' own model of their costs. Returns none if a share is out of its range.
-fn PoolSketch.cost_of(self, shares: [Fraction]) -> Fraction? {
+// Returns none if a share is out of its source's range.
+fn PoolSketch.modeled_cost(self, shares: [Fraction]) -> Fraction? {
   var cost = Fraction(0)
   for index, sketch in @sources {
     if not sketch.curve().range().has(shares[index]) { return none }
@@ -122,10 +122,6 @@ test "a hundred sources of very different sizes are still split exactly" {
   expect pooled.range().high == Fraction.sum(sources.map(curve => curve.range().high))
   for piece in pooled.pieces.chunks(20).map(pieces => pieces[0]) {
     total = piece.start.add(piece.end).div("2")
-    split = pool.split(total)
-    expect Fraction.sum(split.shares) == total and pooled.cost_at(total) == split.cost
-
-    costs = List.filled_by(100, index => sources[index].cost_at(split.shares[index]))
-    expect Fraction.sum(costs.map(cost => cost else panic("it's out of range"))) == split.cost
+    expect pooled.cost_at(total) == checked_split(pool, total).cost
   }
 }

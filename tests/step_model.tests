@@ -3,6 +3,7 @@
 
 import loadshare { Curve, Fraction, Piece, Pool }
 import random
+import ./checks { cost_of }
 import ./sketch { PoolSketch, Step, multiples_in }
 
 // A source's allowed multiples, in order, and what each costs.
@@ -10,7 +11,7 @@ data Menu { amounts: List<Fraction>, costs: List<Fraction> }
 
 fn menu_of(curve: Curve, step: Fraction) -> Menu {
   amounts = multiples_in(curve, step)
-  Menu { amounts, costs: amounts.map(amount => curve.cost_at(amount) else panic("it's in range")) }
+  Menu { amounts, costs: amounts.map(amount => cost_of(curve, amount)) }
 }
 
 // Returns the cheapest cost of each total, from the lowest up.
