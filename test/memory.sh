@@ -7,7 +7,7 @@ status=0
 # Sharing a load among FLEET takes at most 6 times the memory that making it does.
 is_small() {
   output=$(printf 'var fleet = %s\n  _ = share_load(fleet)\n' "$1" \
-    | stet eval tests/measured.tests --cost 2>&1)
+    | stet eval tests/workloads.tests --cost 2>&1)
   printf '%s\n' "$output" | awk '
     / => ok$/ { passed += 1 }
     $1 == "cost:" { bytes[++seen] = $7 }

@@ -6,7 +6,7 @@ status=0
 
 # Runs SETUP, and prints the work that CALL then takes. The second count includes the first.
 work() {
-  output=$(printf '%s\n  _ = %s\n' "$1" "$2" | stet eval tests/measured.tests --cost 2>&1)
+  output=$(printf '%s\n  _ = %s\n' "$1" "$2" | stet eval tests/workloads.tests --cost 2>&1)
   printf '%s\n' "$output" | awk '
     / => ok$/ { passed += 1 }
     $1 == "cost:" { counts[++seen] = $2 }

@@ -1,5 +1,7 @@
-import loadshare { Curve, Piece }
+import loadshare { Curve, Fraction, Piece }
+import ./checks { cost_of }
 import ./sketch { Sketch, amounts_in }
+import ./workloads { added_up, tariffs }
 
 test "a sum has the corners of both curves, over the amounts that both allow" {
   fuel = Curve([
@@ -33,4 +35,10 @@ test "a sum costs what the two curves cost together" (left: Sketch, right: Sketc
       expect sum?.cost_at(amount) is none
     }
   }
+}
+
+test "measured curves add up exactly" {
+  (curves, amount) = (tariffs(20), Fraction(each(50, 222, 500)))
+  expect added_up(curves).cost_at(amount)
+    == Fraction.sum(curves.map(curve => cost_of(curve, amount)))
 }

@@ -1,8 +1,10 @@
 import loadshare { Curve, Fraction, OutOfRange, Piece, Pool, Range, Split }
 import random
 import ./checks { checked_split }
+import ./fleet { charged, plain_fleet, with_overtime }
 import ./sketch { PoolSketch, amounts_in }
 import ./sources { source }
+import ./workloads { generators }
 
 // Wood and Wollenberg's three generators, from Power Generation, Operation, and Control.
 test "a textbook's dispatch is found" {
@@ -124,4 +126,14 @@ test "a hundred sources of very different sizes are still split exactly" {
     total = piece.start.add(piece.end).div("2")
     expect pooled.cost_at(total) == checked_split(pool, total).cost
   }
+}
+
+test "measured sources are split exactly" {
+  _ = checked_split(Pool(generators(20)), Fraction(each(1000, 3000, 6000)))
+}
+
+test "a fleet with overtime or a rebate costs what its shares do" {
+  (plain, total) = (plain_fleet(300), Fraction(each(0, 700, 15_000)))
+  fleet = each(with_overtime(plain), charged(plain, "-1", "0", "4"))
+  _ = checked_split(Pool(fleet), total)
 }

@@ -1,5 +1,8 @@
 import loadshare { Curve, Fraction, Pool, Range, StepSplit }
+import ./checks { cost_of }
+import ./fleet { plain_fleet }
 import ./sources { battery_and_plant, engine, grid, source, uneven_pair }
+import ./workloads { rounded_generators }
 
 test "an engine and a grid share a load in steps" {
   pool = Pool([engine(), grid()])
@@ -123,4 +126,33 @@ test "ranges of 10^15 steps, or of more than fit in a word, are split at once" {
   split = pool.split_in_steps(n.add("1"), step: "1")
   expect split.shares == [n.div("2"), n.div("4"), n.div("4").add("1")]
   expect split.last_price == n and split.next_price == n
+}
+
+test "a thousand generators are split in steps, and no step is worth moving" {
+  set_time_limit(120s)
+  (pool, total) = (Pool(rounded_generators(1000)), Fraction(200_000))
+  for step in [Fraction(1, 10), Fraction(1, 1_000_000)] {
+    split = pool.split_in_steps(total, step)
+    expect Fraction.sum(split.shares) == total and Fraction.sum(split.costs) == split.cost
+
+    last = split.last_price else panic("the total isn't the lowest")
+    for index, curve in pool.sources {
+      (share, cost) = (split.shares[index], split.costs[index])
+      expect share.div(step).denominator.to_int() == 1 and cost == cost_of(curve, share)
+      if curve.cost_at(share.sub(step)) is some(less) {
+        expect cost.sub(less).is_at_most(last.mul(step))
+      }
+
+      if curve.cost_at(share.add(step)) is some(more) {
+        expect last.mul(step).is_at_most(more.sub(cost))
+      }
+    }
+  }
+}
+
+test "a fleet's cost in steps is what its shares cost, one after another" {
+  split = Pool(plain_fleet(300)).split_in_steps("15000", "1")
+  var cost = Fraction(0)
+  for own in split.costs { cost = cost.add(own) }
+  expect split.cost == cost
 }

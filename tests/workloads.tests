@@ -1,13 +1,14 @@
-// Curves made from floats. Each has 17 digits that share no factor with the others', so pooling or
-// adding them makes long numbers. test/work.sh counts the work that this takes.
+// The inputs on which test/work.sh and test/memory.sh count work and memory. Their lines run in
+// this file, so it imports the fleets for them too. The tests check the answers for some of these
+// inputs.
 
 import loadshare { Curve, Fraction, Piece, Point, Pool }
 import random
-import ./checks { checked_split, cost_of }
 import ./fleet { charged, cut_to, exact, plain_fleet, with_overtime }
 
-// Their marginal costs all overlap.
-fn generators(count: Size) -> List<Curve> {
+// Their marginal costs all overlap. They're made from floats, whose digits have few factors in
+// common, so pooling them makes long numbers.
+pub fn generators(count: Size) -> List<Curve> {
   var rng = random.new(1), curves = List<Curve>()
   for _ in 0..count {
     (start, end) = (exact(10.0 + 40.0 * rng.float()), exact(200.0 + 400.0 * rng.float()))
@@ -18,8 +19,8 @@ fn generators(count: Size) -> List<Curve> {
   curves
 }
 
-// The same kind, with five-digit terms.
-fn rounded_generators(count: Size) -> List<Curve> {
+// The same kind, with five-digit terms in place of floats.
+pub fn rounded_generators(count: Size) -> List<Curve> {
   var rng = random.new(1), curves = List<Curve>()
   for _ in 0..count {
     start = Fraction(10_000 + rng.below(40_000), 1_000)
@@ -50,8 +51,8 @@ fn staircases(count: Size, pieces: Size) -> List<Curve> {
   curves
 }
 
-// Each has five straight pieces, with corners of its own.
-fn tariffs(count: Size) -> List<Curve> {
+// Each has five straight pieces, through float points of its own.
+pub fn tariffs(count: Size) -> List<Curve> {
   var rng = random.new(1), curves = List<Curve>()
   for _ in 0..count {
     points = List.filled_by(6, step => {
@@ -81,7 +82,7 @@ fn curve_with(term: Fraction) -> Curve {
   ])
 }
 
-fn added_up(curves: [Curve]) -> Curve {
+pub fn added_up(curves: [Curve]) -> Curve {
   var sum = curves[0]
   for curve in curves[1..] { sum = sum.add(curve) else panic("the curves overlap") }
   sum
@@ -93,49 +94,4 @@ fn share_load(sources: List<Curve>) -> List<Fraction> {
   reach = pool.reach_in_steps(step)
   total = Fraction.read(reach.low.add(reach.high).div("2").to_fixed(0)) else panic("it's a number")
   [pool.split(total).cost, pool.split_in_steps(total, step).cost]
-}
-
-test "measured curves add up exactly" {
-  (curves, amount) = (tariffs(20), Fraction(each(50, 222, 500)))
-  expect added_up(curves).cost_at(amount)
-    == Fraction.sum(curves.map(curve => cost_of(curve, amount)))
-}
-
-test "measured sources are split exactly" {
-  _ = checked_split(Pool(generators(20)), Fraction(each(1000, 3000, 6000)))
-}
-
-test "a thousand generators are split in steps, and no step is worth moving" {
-  set_time_limit(120s)
-  (pool, total) = (Pool(rounded_generators(1000)), Fraction(200_000))
-  for step in [Fraction(1, 10), Fraction(1, 1_000_000)] {
-    split = pool.split_in_steps(total, step)
-    expect Fraction.sum(split.shares) == total and Fraction.sum(split.costs) == split.cost
-
-    last = split.last_price else panic("the total isn't the lowest")
-    for index, source in pool.sources {
-      (share, cost) = (split.shares[index], split.costs[index])
-      expect share.div(step).denominator.to_int() == 1 and cost == cost_of(source, share)
-      if source.cost_at(share.sub(step)) is some(less) {
-        expect cost.sub(less).is_at_most(last.mul(step))
-      }
-
-      if source.cost_at(share.add(step)) is some(more) {
-        expect last.mul(step).is_at_most(more.sub(cost))
-      }
-    }
-  }
-}
-
-test "a fleet with overtime or a rebate costs what its shares do" {
-  (plain, total) = (plain_fleet(300), Fraction(each(0, 700, 15_000)))
-  fleet = each(with_overtime(plain), charged(plain, "-1", "0", "4"))
-  _ = checked_split(Pool(fleet), total)
-}
-
-test "a fleet's cost in steps is what its shares cost, one after another" {
-  split = Pool(plain_fleet(300)).split_in_steps("15000", "1")
-  var cost = Fraction(0)
-  for own in split.costs { cost = cost.add(own) }
-  expect split.cost == cost
 }
