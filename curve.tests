@@ -62,6 +62,15 @@ test "the first of several faults is the one that's reported" {
   expect refusal_of([bent, ramp("7", "3")]) == :slope_falls("0")
 }
 
+test "a piece with several faults is refused for its join, then its order, then its bend" {
+  first = ramp("0", "5")
+  expect refusal_of([first, Piece { start: "6", end: "9", linear: "1" }]) == :gap_or_overlap("5")
+  expect refusal_of([first, Piece { start: "5", end: "9", linear: "1" }]) == :cost_jumps("5")
+  expect refusal_of([first, Piece { start: "5", end: "4", constant: "5", linear: "1" }])
+    == :slope_falls("5")
+  expect refusal_of([Piece { start: "5", end: "4", quadratic: "-1" }]) == :out_of_order("5")
+}
+
 test "curves with the same costs are equal, however they were described" {
   expect Curve([ramp("0", "1"), ramp("1", "4"), ramp("4", "9")]) == Curve([ramp("0", "9")])
   expect Curve([Piece { ..ramp("3", "3"), quadratic: "-1" }]) == Curve.fixed("3", "-3")

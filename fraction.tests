@@ -75,6 +75,12 @@ test "decimals and ratios are read exactly" {
   expect Fraction.read("-0") == Fraction(0)
 }
 
+test "a bare point, a capital E and a sign on either side of a ratio are read" {
+  expect Fraction.read(".5") == Fraction(1, 2) and Fraction.read("5.") == Fraction(5)
+  expect Fraction.read("1E2") == Fraction(100)
+  expect Fraction.read("3/-6") == Fraction(-1, 2) and Fraction.read("+1/2") == Fraction(1, 2)
+}
+
 test "any decimal is read as its digits say" (whole: u32, thousandths: Thousandths, exponent: i8) {
   sign = each("", "+", "-")
   var expected = Fraction(Int(whole) * 1000 + thousandths, if sign == "-" { -1000 } else { 1000 })

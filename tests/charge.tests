@@ -102,3 +102,11 @@ test "rising tiers go on from the highest down" {
   expect cost_of(tiered, "100") == "650"
   expect engine().with_charge("2", "60", "80") fails refusal and refusal == :slope_falls("80")
 }
+
+test "shrinking rebates go on from the lowest up" {
+  tiered = engine().with_charge("-2", start: "0", end: "30").with_charge("-1", "30", "100")
+  expect cost_of(tiered, "30") == "77"
+  expect cost_of(tiered, "60") == "188"
+  expect cost_of(tiered, "100") == "420"
+  expect engine().with_charge("-1", "30", "100") fails refusal and refusal == :slope_falls("30")
+}

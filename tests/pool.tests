@@ -1,6 +1,7 @@
 import loadshare { Curve, Fraction, Piece, Pool }
 import random
 import ./sketch { PoolSketch, Sketch, amounts_in }
+import ./sources { engine, grid }
 
 test "straight pieces are used from the cheapest up" {
   dear = Curve([Piece { start: "1", end: "5", linear: "3" }])
@@ -22,6 +23,11 @@ test "quadratic pieces share the load until one is full" {
 
 test "a pool of nothing meets only a total of 0" {
   expect Pool([]).curve() == Curve.fixed("0", "0")
+}
+
+test "pools in different orders aren't equal, but their curves are" {
+  (forward, backward) = (Pool([engine(), grid()]), Pool([grid(), engine()]))
+  expect forward != backward and forward.curve() == backward.curve()
 }
 
 test "a pool keeps its sources, and reaches from their lowest total to their highest" (

@@ -1,9 +1,9 @@
-import loadshare { Curve, Fraction, OutOfRange, Piece, Pool, Range, Split }
+import loadshare { Curve, Fraction, OutOfRange, Piece, Pool, Range, Split, StepSplit }
 import random
 import ./checks { checked_split }
 import ./fleet { charged, plain_fleet, with_overtime }
 import ./sketch { PoolSketch, amounts_in }
-import ./sources { source }
+import ./sources { engine, grid, source }
 import ./workloads { generators }
 
 // Wood and Wollenberg's three generators, from Power Generation, Operation, and Control.
@@ -62,6 +62,47 @@ test "a total that the sources can't meet is refused" {
 
 test "a pool of nothing splits a total of 0" {
   expect Pool([]).split("0") == Split { shares: [], cost: "0", price: "0" }
+}
+
+test "sources that each take one amount meet only their sum" {
+  pool = Pool([Curve.fixed("3", "9"), Curve.fixed("-1", "4")])
+  expect pool.curve() == Curve.fixed("2", "13")
+  expect pool.split("2") == Split { shares: ["3", "-1"], cost: "13", price: "0" }
+  expect pool.split("3") fails problem
+    and problem == OutOfRange { total: "3", range: Range { low: "2", high: "2" } }
+  expect pool.split_in_steps("2", step: "2") fails :no_multiple_in_source(0)
+}
+
+test "a total that just fills the cheap source has its price, and the next step the dear one's" {
+  pool = Pool([source("0", "10", "1"), source("0", "10", "5")])
+  expect pool.curve().supply_at("3") == Range { low: "10", high: "10" }
+  expect pool.split("10") == Split { shares: ["10", "0"], cost: "10", price: "1" }
+
+  stepped = pool.split_in_steps("10", step: "1")
+  expect stepped.shares == ["10", "0"]
+  expect stepped.last_price == Fraction(1) and stepped.next_price == Fraction(5)
+}
+
+test "a pool inside a pool passes its share on as one pool of them all would" {
+  (inner, spare) = (Pool([engine(), grid()]), source("0", "20", linear: "6"))
+  expect Pool([inner.curve(), spare]).split("130")
+    == Split { shares: ["1100/9", "70/9"], cost: "1730/3", price: "6" }
+  expect inner.split("1100/9").shares == ["200/3", "500/9"]
+  expect Pool([engine(), grid(), spare]).split("130")
+    == Split { shares: ["200/3", "500/9", "70/9"], cost: "1730/3", price: "6" }
+}
+
+test "two batteries share a negative total, freely and in steps" {
+  pool = Pool([source("-5", "5", "4", quadratic: "0.5"), source("-3", "3", "2", quadratic: "1")])
+  expect pool.split("-4") == Split { shares: ["-10/3", "-2/3"], cost: "-26/3", price: "2/3" }
+  expect pool.reach_in_steps("2/3") == Range { low: "-22/3", high: "22/3" }
+  expect pool.split_in_steps("-4", step: "2/3") == StepSplit {
+    shares: ["-10/3", "-2/3"],
+    costs: ["-70/9", "-8/9"],
+    cost: "-26/3",
+    last_price: Fraction(1, 3),
+    next_price: Fraction(1),
+  }
 }
 
 test "the shares are in range, add up, and cost what the pooled curve says" (sketch: PoolSketch) {
