@@ -1,6 +1,7 @@
-// Several sources that share one load.
+// Several sources that share one load. pool_meaning.stet defines the terms in the public claims.
 
 part sweep, step_search, step_split
+part pool_meaning
 part proofs/pool, proofs/changes, proofs/sweep, proofs/cheapest, proofs/stretch, proofs/order
 part proofs/step_search, proofs/step_split, proofs/step_order
 
@@ -276,85 +277,4 @@ fn share_out(ranges: [Range], total: Fraction) -> List<Fraction> {
   proof part_reaches_total(low_sum, high_sum, total.value(), part.value())
   proof equal_parts_share_out(ranges, values(lows), values(highs), values(shares), part.value())
   shares
-}
-
-// The claims above are written in terms of these definitions, which are never compiled.
-
-// Each source has a share that it allows, and the shares add up to the total.
-spec fn meets(sources: [Curve], shares: [Rational], total: Rational) -> Bool {
-  shares.size == sources.size
-    and sum_of(shares) == total
-    and every index, source in sources { source.allows(shares[index]) }
-}
-
-spec fn cost_of(sources: [Curve], shares: [Rational]) -> Rational {
-  require shares.size == sources.size
-
-  sum_of(costs(sources, shares))
-}
-
-spec fn costs(sources: [Curve], shares: [Rational]) -> [Rational] {
-  opaque
-
-  require shares.size == sources.size
-  claim result.size == shares.size
-  claim every index in 0..shares.size { result[index] == sources[index].cost(shares[index]) }
-
-  range_list(0, shares.size).map(index => sources[index].cost(shares[index]))
-}
-
-spec fn lowest(sources: [Curve]) -> Rational { sum_of(sources.map(source => source.low())) }
-
-spec fn highest(sources: [Curve]) -> Rational { sum_of(sources.map(source => source.high())) }
-
-spec fn is_in_range(total: Rational, sources: [Curve]) -> Bool {
-  lowest(sources).at_most(total) and total.at_most(highest(sources))
-}
-
-spec fn supplied(sources: [Curve], price: Rational, takes_ties: Bool) -> Rational {
-  sum_of(sources.map(source => source.supplied(price, takes_ties)))
-}
-
-// At this price, the sources would together choose to make this total.
-spec fn clears(sources: [Curve], total: Rational, price: Rational) -> Bool {
-  supplied(sources, price, false).at_most(total) and total.at_most(supplied(sources, price, true))
-}
-
-spec fn is_pooled(curve: Curve, sources: [Curve]) -> Bool {
-  curve.low() == lowest(sources)
-    and curve.high() == highest(sources)
-    and slopes_clear(curve, sources)
-    and has_costs_of_fair_shares(curve, sources)
-}
-
-spec fn slopes_clear(curve: Curve, sources: [Curve]) -> Bool {
-  every total: Rational {
-    if curve.allows(total) { clears(sources, total, curve.slope(total)) }
-  }
-}
-
-// Each source goes the same part of the way through the amounts that it would choose at this price.
-spec fn fair_shares(sources: [Curve], total: Rational, price: Rational) -> [Rational] {
-  part = part_reaching(supplied(sources, price, false), supplied(sources, price, true), total)
-  sources.map(source => share_of(source, price, part))
-}
-
-spec fn share_of(source: Curve, price: Rational, part: Rational) -> Rational {
-  part_way(source.supplied(price, false), source.supplied(price, true), part)
-}
-
-spec fn part_way(low: Rational, high: Rational, part: Rational) -> Rational {
-  low.plus(part.times(high.minus(low)))
-}
-
-spec fn part_reaching(low: Rational, high: Rational, x: Rational) -> Rational {
-  x.minus(low).divided_by(high.minus(low))
-}
-
-spec fn has_costs_of_fair_shares(curve: Curve, sources: [Curve]) -> Bool {
-  every total: Rational {
-    if curve.allows(total) {
-      curve.cost(total) == cost_of(sources, fair_shares(sources, total, curve.slope(total)))
-    }
-  }
 }

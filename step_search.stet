@@ -109,59 +109,3 @@ fn price_of_move(source: Curve, count: Integer, direction: Direction, step: Frac
     :down => (try source.price_of_step(count.add_int(-1), step)).neg()
   }
 }
-
-// Claims are written in terms of these definitions, which are never compiled.
-
-spec fn all_take_steps(sources: [Curve], step: Rational) -> Bool {
-  zero().below(step) and every source in sources { source.takes_steps_of(step) }
-}
-
-spec fn fewest_counts(sources: [Curve], step: Rational) -> [Int] {
-  opaque
-
-  claim result.size == sources.size
-  claim every index in 0..sources.size { result[index] == sources[index].fewest_steps(step) }
-
-  sources.map(source => source.fewest_steps(step))
-}
-
-spec fn most_counts(sources: [Curve], step: Rational) -> [Int] {
-  opaque
-
-  claim result.size == sources.size
-  claim every index in 0..sources.size { result[index] == sources[index].most_steps(step) }
-
-  sources.map(source => source.most_steps(step))
-}
-
-spec fn counts_supplied(
-  sources: [Curve],
-  price: Rational,
-  step: Rational,
-  takes_ties: Bool,
-) -> [Int] {
-  opaque
-
-  claim result.size == sources.size
-  claim every index in 0..sources.size {
-    result[index] == sources[index].steps_supplied(price, step, takes_ties)
-  }
-
-  sources.map(source => source.steps_supplied(price, step, takes_ties))
-}
-
-// The steps priced below this price come to less than the count, and those at it make up the rest.
-// There's no such price at the lowest count, or beyond the reach.
-spec fn is_price_of_reaching(
-  price: Fraction?,
-  sources: [Curve],
-  count: Int,
-  step: Rational,
-) -> Bool {
-  (price is not none)
-      == (fewest_counts(sources, step).sum() < count <= most_counts(sources, step).sum())
-    and if price is some(found) {
-      counts_supplied(sources, found.value(), step, false).sum() < count
-        and count <= counts_supplied(sources, found.value(), step, true).sum()
-    }
-}

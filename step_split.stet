@@ -272,132 +272,3 @@ fn share_out_steps(supply: StepSupply, count: Integer) -> List<Integer> {
   prove numbers(parts) == gaps(lows, numbers(counts))
   counts
 }
-
-// The claims above are written in terms of these definitions, which are never compiled.
-
-spec fn meets_in_steps(
-  sources: [Curve],
-  shares: [Rational],
-  total: Rational,
-  step: Rational,
-) -> Bool {
-  meets(sources, shares, total) and every share in shares { is_multiple(share, step) }
-}
-
-inline spec fn lowest_in_steps(sources: [Curve], step: Rational) -> Rational {
-  multiple(fewest_counts(sources, step).sum(), step)
-}
-
-inline spec fn highest_in_steps(sources: [Curve], step: Rational) -> Rational {
-  multiple(most_counts(sources, step).sum(), step)
-}
-
-spec fn is_multiple_in_reach(total: Rational, sources: [Curve], step: Rational) -> Bool {
-  all_take_steps(sources, step)
-    and is_multiple(total, step)
-    and lowest_in_steps(sources, step).at_most(total)
-    and total.at_most(highest_in_steps(sources, step))
-}
-
-spec fn are_a_step_apart(lower: StepSplit, upper: StepSplit, step: Fraction) -> Bool {
-  lower.next_price == upper.last_price
-    and upper.last_price is some(price)
-    and price.value().times(step.value()) == upper.cost.value().minus(lower.cost.value())
-}
-
-spec fn have_same_cost_and_prices(a: StepSplit, b: StepSplit) -> Bool {
-  a.cost == b.cost and a.last_price == b.last_price and a.next_price == b.next_price
-}
-
-// The step size isn't above 0, or else this is the first source that holds no multiple of it.
-spec fn is_fault_of_step(refusal: StepRefusal, sources: [Curve], step: Fraction) -> Bool {
-  if step.value().at_most(zero()) { return refusal == :step_not_positive(step) }
-
-  refusal is :no_multiple_in_source(position)
-    and position < sources.size
-    and sources[position].holds_no_multiple(step.value())
-    and every earlier in 0..position { sources[earlier].takes_steps_of(step.value()) }
-}
-
-// The total is outside the reach from `low` to `high`, or else between these two multiples.
-spec fn is_fault_of_total(
-  refusal: StepRefusal,
-  total: Fraction,
-  low: Rational,
-  high: Rational,
-  step: Rational,
-) -> Bool {
-  if total.value().below(low) or high.below(total.value()) {
-    return refusal is :out_of_reach(asked, reach)
-      and asked == total
-      and reach.low.value() == low
-      and reach.high.value() == high
-  }
-
-  count = steps_within(total.value(), step)
-  refusal is :between_multiples(below, above)
-    and below.value() == multiple(count, step)
-    and above.value() == multiple(count + 1, step)
-    and below.value().below(total.value())
-    and total.value().below(above.value())
-}
-
-// Each source takes its steps that are priced below this price, and the rest are apportioned by how
-// many each has at exactly this price.
-spec fn follows_tie_rule(sources: [Curve], counts: [Int], price: Rational, step: Rational) -> Bool {
-  is_apportioned_between(
-    counts,
-    counts_supplied(sources, price, step, false),
-    counts_supplied(sources, price, step, true),
-  )
-}
-
-spec fn is_apportioned_between(counts: [Int], lows: [Int], highs: [Int]) -> Bool {
-  counts.size == lows.size
-    and highs.size == lows.size
-    and is_apportioned(gaps(lows, counts), counts.sum() - lows.sum(), gaps(lows, highs))
-}
-
-// At any price at which the sources would together choose the total, each would choose its share.
-spec fn suits_clearing_prices(
-  sources: [Curve],
-  shares: [Rational],
-  total: Rational,
-  step: Rational,
-) -> Bool {
-  every price: Rational {
-    if clears_in_steps(sources, steps_within(total, step), price, step) {
-      are_best_counts(sources, counts_of(shares, step), price, step)
-    }
-  }
-}
-
-spec fn counts_of(shares: [Rational], step: Rational) -> [Int] {
-  opaque
-
-  claim result.size == shares.size
-  claim every index in 0..shares.size { result[index] == steps_within(shares[index], step) }
-
-  shares.map(share => steps_within(share, step))
-}
-
-spec fn amounts_of(counts: [Int], step: Rational) -> [Rational] {
-  opaque
-
-  claim result.size == counts.size
-  claim every index in 0..counts.size { result[index] == multiple(counts[index], step) }
-
-  counts.map(count => multiple(count, step))
-}
-
-spec fn gaps(lows: [Int], highs: [Int]) -> [Int] {
-  opaque
-
-  require lows.size == highs.size
-  claim result.size == lows.size and result.sum() == highs.sum() - lows.sum()
-  claim every index in 0..lows.size { result[index] == highs[index] - lows[index] }
-
-  if lows.size == 0 { return [] }
-  last = lows.size - 1
-  gaps(lows[..last], highs[..last]) + [highs[last] - lows[last]]
-}

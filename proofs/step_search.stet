@@ -28,17 +28,6 @@ spec fn StepSupply.is_from(self, sources: [Curve], step: Rational) -> Bool {
     and @total.high.value() == high_counts(@own).sum()
 }
 
-spec fn are_best_counts(sources: [Curve], counts: [Int], price: Rational, step: Rational) -> Bool {
-  counts.size == sources.size
-    and every index in 0..sources.size { sources[index].is_best_count(counts[index], price, step) }
-}
-
-// At this price, the sources would together choose this count.
-spec fn clears_in_steps(sources: [Curve], count: Int, price: Rational, step: Rational) -> Bool {
-  counts_supplied(sources, price, step, false).sum() <= count
-    and count <= counts_supplied(sources, price, step, true).sum()
-}
-
 proof fn counts_are_in_order(a: [Int], b: [Int]) {
   require a.size == b.size, every index in 0..a.size { a[index] <= b[index] }
   decreases a.size

@@ -2,36 +2,6 @@
 
 part of pool
 
-spec fn is_total_supply(offers: [Offer], sources: [Curve]) -> Bool {
-  offers.size >= 2
-    and offers[0].amount.value() == lowest(sources)
-    and offers[offers.size - 1].amount.value() == highest(sources)
-    and all_clear(sources, offers)
-    and are_supplied(sources, offers)
-}
-
-// Each offer is what the sources supply at its price, and every second one takes the ties.
-spec fn are_supplied(sources: [Curve], offers: [Offer]) -> Bool {
-  every index, offer in offers {
-    offer.amount.value() == supplied(sources, offer.price.value(), index % 2 == 1)
-  }
-}
-
-// The offers rise, and each total between two of them clears at its price on their line.
-spec fn all_clear(sources: [Curve], offers: [Offer]) -> Bool {
-  every index in 1..offers.size {
-    offers[index - 1].leads_to(offers[index])
-      and clears_between(sources, offers[index - 1], offers[index])
-  }
-}
-
-spec fn clears_between(sources: [Curve], before: Offer, after: Offer) -> Bool {
-  opaque
-  every x: Rational {
-    if before.passes(after, x) { clears(sources, x, before.price_toward(after, x)) }
-  }
-}
-
 spec fn SupplyChange.grows(self, price: Rational, takes_ties: Bool) -> Rational {
   if is_paying(@price.value(), price, takes_ties) { @bend.value() } else { zero() }
 }
