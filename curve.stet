@@ -1,11 +1,11 @@
 // Convex cost curves: what each amount in a range costs, where no unit is cheaper than the one
-// before.
+// before. curve_meaning.stet defines the terms in the public claims.
 
 part add
 part join, charge
 part supply
 part steps
-part meaning
+part curve_meaning
 part proofs/curve
 part proofs/equal
 part proofs/add

@@ -44,6 +44,12 @@ pub spec fn values(fractions: [Fraction]) -> [Rational] {
   fractions.map(each => each.value())
 }
 
+// The fraction is top / bottom, with their common factor taken out of both.
+spec fn Fraction.is_reduced_from(self, top: Int, bottom: Int) -> Bool {
+  common = common_factor(top, bottom)
+  @numerator.value() * common == top and @denominator.value() * common == bottom
+}
+
 pub fn Fraction.new(numerator: Int, denominator: Int = 1) -> Fraction {
   require denominator != 0
   claim result.value() == signed_ratio(numerator, denominator)

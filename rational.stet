@@ -15,6 +15,12 @@ pub spec fn is_reduced(top: Int, bottom: Int) -> Bool {
   bottom > 0 and gcd(max(top, -top), bottom) == 1
 }
 
+// The greatest common divisor, with the sign that makes the bottom positive.
+pub spec fn common_factor(top: Int, bottom: Int) -> Int {
+  size = gcd(max(top, -top), max(bottom, -bottom))
+  if bottom < 0 { -size } else { size }
+}
+
 pub spec fn ratio(top: Int, bottom: Int) -> Rational {
   opaque
 

@@ -2,12 +2,6 @@
 
 part of fraction
 
-// The fraction is top / bottom, with their common factor taken out of both.
-spec fn Fraction.is_reduced_from(self, top: Int, bottom: Int) -> Bool {
-  common = common_factor(top, bottom)
-  @numerator.value() * common == top and @denominator.value() * common == bottom
-}
-
 proof fn parts_compare(x: Fraction, y: Fraction) {
   spec (a, b) = (x.numerator.value(), x.denominator.value())
   spec (c, d) = (y.numerator.value(), y.denominator.value())

@@ -15,12 +15,6 @@ proof fn dividing_reduces(top: Int, bottom: Int, common: Int) {
   prove max(top / common, -(top / common)) == size / common
 }
 
-// The greatest common divisor, with the sign that makes the bottom positive.
-pub spec fn common_factor(top: Int, bottom: Int) -> Int {
-  size = gcd(max(top, -top), max(bottom, -bottom))
-  if bottom < 0 { -size } else { size }
-}
-
 pub proof fn common_factor_divides(top: Int, bottom: Int, common: Int) {
   require bottom != 0, common == common_factor(top, bottom)
   claim common != 0 and top % common == 0 and bottom % common == 0

@@ -203,15 +203,6 @@ proof fn steps_stop_near(
   }
 }
 
-internal inline spec fn Curve.is_best_count(
-  self,
-  count: Int,
-  price: Rational,
-  step: Rational,
-) -> Bool {
-  @steps_supplied(price, step, false) <= count <= @steps_supplied(price, step, true)
-}
-
 internal spec fn Curve.best_profit(self, price: Rational, step: Rational) -> Rational {
   @profit(multiple(@steps_supplied(price, step, false), step), price)
 }

@@ -361,3 +361,78 @@ spec fn Curve.is_within_rate_of(self, plain: Curve, rate: Rational) -> Bool {
 spec fn is_between_zero_and(x: Rational, limit: Rational) -> Bool {
   limit.min(zero()).at_most(x) and x.at_most(limit.max(zero()))
 }
+
+// The multiples of a step size that a curve allows, and those that it supplies at a price.
+
+internal spec fn Curve.allows_in_steps(self, x: Rational, step: Rational) -> Bool {
+  @allows(x) and is_multiple(x, step)
+}
+
+internal spec fn Curve.holds_no_multiple(self, step: Rational) -> Bool {
+  every x: Rational { not @allows_in_steps(x, step) }
+}
+
+// x is an allowed multiple, and no other earns more at this price.
+spec fn Curve.earns_most_in_steps(self, x: Rational, price: Rational, step: Rational) -> Bool {
+  @allows_in_steps(x, step) and every y: Rational {
+    if @allows_in_steps(y, step) { @profit(y, price).at_most(@profit(x, price)) }
+  }
+}
+
+internal inline spec fn Curve.fewest_steps(self, step: Rational) -> Int {
+  steps_to_cover(@low(), step)
+}
+
+internal inline spec fn Curve.most_steps(self, step: Rational) -> Int {
+  steps_within(@high(), step)
+}
+
+internal spec fn Curve.takes_steps_of(self, step: Rational) -> Bool {
+  zero().below(step) and @fewest_steps(step) <= @most_steps(step)
+}
+
+// The step from this count to the next is within the range.
+internal inline spec fn Curve.has_step(self, count: Int, step: Rational) -> Bool {
+  @fewest_steps(step) <= count < @most_steps(step)
+}
+
+// The cost that the step from this count to the next adds, divided by its size.
+internal spec fn Curve.step_price(self, count: Int, step: Rational) -> Rational {
+  opaque
+  @cost(multiple(count + 1, step)).minus(@cost(multiple(count, step))).divided_by(step)
+}
+
+// The count that a source comes to if it starts at its lowest multiple, and takes each of its steps
+// that's priced below this price, or at it too if ties are taken.
+internal spec fn Curve.steps_supplied(
+  self,
+  price: Rational,
+  step: Rational,
+  takes_ties: Bool,
+) -> Int {
+  opaque
+  @steps_supplied_before(@most_steps(step), price, step, takes_ties)
+}
+
+spec fn Curve.steps_supplied_before(
+  self,
+  end: Int,
+  price: Rational,
+  step: Rational,
+  takes_ties: Bool,
+) -> Int {
+  decreases max(end - @fewest_steps(step), 0)
+
+  if end <= @fewest_steps(step) { return @fewest_steps(step) }
+  @steps_supplied_before(end - 1, price, step, takes_ties)
+    + if is_paying(@step_price(end - 1, step), price, takes_ties) { 1 } else { 0 }
+}
+
+internal inline spec fn Curve.is_best_count(
+  self,
+  count: Int,
+  price: Rational,
+  step: Rational,
+) -> Bool {
+  @steps_supplied(price, step, false) <= count <= @steps_supplied(price, step, true)
+}
