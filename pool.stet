@@ -196,8 +196,9 @@ fn Pool.find_stretch(self, total: Fraction) -> Size? {
 
   var low = 0, high = @offers.size - 2
   while low < high {
-    invariant @is_before(low, total.value())
-    invariant high == @offers.size - 2 or not @is_before(high + 1, total.value())
+    invariant offer_is_before(@offers[low], total.value(), @sources)
+    invariant high == @offers.size - 2
+      or not offer_is_before(@offers[high + 1], total.value(), @sources)
 
     middle = low + (high - low) / 2
     end = @offers[middle + 1].amount
@@ -217,7 +218,7 @@ fn Pool.find_stretch(self, total: Fraction) -> Size? {
 // each one's share and cost there stay short, even if they're very long at a total nearby.
 fn Pool.cost_of_offer(self, index: Size) -> Fraction {
   proved require index < @offers.size
-  claim is_least_cost(result.value(), @sources, @offers[index].amount.value())
+  claim is_fair_cost(result.value(), @sources, @offers[index].amount.value())
 
   // Offers come in pairs, and the second of each includes the tied units.
   (price, takes_ties) = (@offers[index].price, index % 2 == 1)

@@ -25,7 +25,7 @@ proof fn fair_shares_are_best(sources: [Curve], total: Rational, price: Rational
 }
 
 // The fair shares cost this much at any price at which the sources would choose the total.
-spec fn is_least_cost(cost: Rational, sources: [Curve], total: Rational) -> Bool {
+spec fn is_fair_cost(cost: Rational, sources: [Curve], total: Rational) -> Bool {
   every price: Rational {
     if clears(sources, total, price) {
       cost == cost_of(sources, fair_shares(sources, total, price))
@@ -44,7 +44,7 @@ proof fn supply_is_cheapest(
 
   spec total = supplied(sources, price, takes_ties)
 
-  claim meets(sources, shares, total) and is_least_cost(cost_of(sources, shares), sources, total)
+  claim meets(sources, shares, total) and is_fair_cost(cost_of(sources, shares), sources, total)
 
   laws.same_sum(shares, sources.map(source => source.supplied(price, takes_ties)))
   prove every index, source in sources { source.earns_most(shares[index], price) } by {
@@ -62,15 +62,16 @@ proof fn supply_is_cheapest(
   }
 }
 
-spec fn least_cost(curve: Curve, sources: [Curve], x: Rational) -> Rational {
+// What the fair shares of x cost, at the price that the curve gives it.
+spec fn fair_cost(curve: Curve, sources: [Curve], x: Rational) -> Rational {
   cost_of(sources, fair_shares(sources, x, curve.slope(x)))
 }
 
 spec fn drift(curve: Curve, sources: [Curve], x: Rational, y: Rational) -> Rational {
   opaque
   curve.cost(y)
-    .minus(least_cost(curve, sources, y))
-    .minus(curve.cost(x).minus(least_cost(curve, sources, x)))
+    .minus(fair_cost(curve, sources, y))
+    .minus(curve.cost(x).minus(fair_cost(curve, sources, x)))
 }
 
 spec fn drift_limit(curve: Curve, x: Rational, y: Rational) -> Rational {
@@ -91,14 +92,14 @@ proof fn drift_is_limited(curve: Curve, sources: [Curve], x: Rational, y: Ration
     fair_shares(sources, y, q),
     p,
   )
-  (x_least, y_least) = (least_cost(curve, sources, x), least_cost(curve, sources, y))
+  (x_fair, y_fair) = (fair_cost(curve, sources, x), fair_cost(curve, sources, y))
 
   // From x, the sources' cost rises no slower than p, and the curve's no faster than q.
-  prove p.times(y).minus(y_least).at_most(p.times(x).minus(x_least))
+  prove p.times(y).minus(y_fair).at_most(p.times(x).minus(x_fair))
 
   curve.earns_most_at_slope(y)
   prove curve.profit(x, q).at_most(curve.profit(y, q))
-  tangents_limit_drift(x, y, p, q, curve.cost(x), curve.cost(y), x_least, y_least)
+  tangents_limit_drift(x, y, p, q, curve.cost(x), curve.cost(y), x_fair, y_fair)
 }
 
 proof fn tangents_limit_drift(
@@ -108,23 +109,23 @@ proof fn tangents_limit_drift(
   q: Rational,
   x_cost: Rational,
   y_cost: Rational,
-  x_least: Rational,
-  y_least: Rational,
+  x_fair: Rational,
+  y_fair: Rational,
 ) {
-  require p.times(y).minus(y_least).at_most(p.times(x).minus(x_least))
+  require p.times(y).minus(y_fair).at_most(p.times(x).minus(x_fair))
   require q.times(x).minus(x_cost).at_most(q.times(y).minus(y_cost))
-  claim y_cost.minus(y_least).minus(x_cost.minus(x_least)).at_most(q.minus(p).times(y.minus(x)))
+  claim y_cost.minus(y_fair).minus(x_cost.minus(x_fair)).at_most(q.minus(p).times(y.minus(x)))
 
-  laws.as_integers([x, y, p, q], [x_cost, y_cost, x_least, y_least], [])
+  laws.as_integers([x, y, p, q], [x_cost, y_cost, x_fair, y_fair], [])
 }
 
 proof fn drifts_add(curve: Curve, sources: [Curve], x: Rational, y: Rational, z: Rational) {
   claim drift(curve, sources, x, y).plus(drift(curve, sources, y, z)) == drift(curve, sources, x, z)
 
   laws.gaps_add(
-    curve.cost(x).minus(least_cost(curve, sources, x)),
-    curve.cost(y).minus(least_cost(curve, sources, y)),
-    curve.cost(z).minus(least_cost(curve, sources, z)),
+    curve.cost(x).minus(fair_cost(curve, sources, x)),
+    curve.cost(y).minus(fair_cost(curve, sources, y)),
+    curve.cost(z).minus(fair_cost(curve, sources, z)),
   )
 }
 
@@ -183,21 +184,21 @@ proof fn never_drifts_up(curve: Curve, sources: [Curve], x: Rational, y: Rationa
 }
 
 proof fn same_slopes_same_costs(curve: Curve, sources: [Curve]) {
-  require slopes_clear(curve, sources), is_least_cost(curve.cost(curve.low()), sources, curve.low())
+  require slopes_clear(curve, sources), is_fair_cost(curve.cost(curve.low()), sources, curve.low())
   claim has_costs_of_fair_shares(curve, sources)
 
   low = curve.low()
   prove clears(sources, low, curve.slope(low))
   laws.differences(curve.cost(low), low, low)
   prove every x: Rational {
-    if curve.allows(x) { curve.cost(x) == least_cost(curve, sources, x) }
+    if curve.allows(x) { curve.cost(x) == fair_cost(curve, sources, x) }
   } by {
     never_drifts_up(curve, sources, low, x)
     never_drifts_up(curve, sources, x, low)
     unfold drift(curve, sources, low, x)
     unfold drift(curve, sources, x, low)
-    laws.sign_of_gap(zero(), curve.cost(x).minus(least_cost(curve, sources, x)))
-    laws.sign_of_gap(curve.cost(x).minus(least_cost(curve, sources, x)), zero())
-    laws.sign_of_gap(least_cost(curve, sources, x), curve.cost(x))
+    laws.sign_of_gap(zero(), curve.cost(x).minus(fair_cost(curve, sources, x)))
+    laws.sign_of_gap(curve.cost(x).minus(fair_cost(curve, sources, x)), zero())
+    laws.sign_of_gap(fair_cost(curve, sources, x), curve.cost(x))
   }
 }

@@ -2,10 +2,9 @@
 
 part of pool
 
-// This offer comes before the total, or is at the very start of the pool's range.
-inline spec fn Pool.is_before(self, index: Int, total: Rational) -> Bool {
-  amount = @offers[index].amount.value()
-  amount.below(total) or amount.at_most(lowest(@sources))
+// The offer comes before the total, or is at the very start of the sources' range.
+inline spec fn offer_is_before(offer: Offer, total: Rational, sources: [Curve]) -> Bool {
+  offer.amount.value().below(total) or offer.amount.value().at_most(lowest(sources))
 }
 
 // The total is between this offer and the next. It's only at the first of them if it's the lowest
@@ -37,7 +36,7 @@ proof fn stretch_has_slope(stretch: Curve, whole: Curve, pool: Pool, index: Int,
 proof fn stretch_is_pooled(stretch: Curve, pool: Pool, index: Int, total: Rational) {
   require pool.takes_slope_from(index, total), stretch.has_offers(pool.offers[index..index + 2])
   require is_in_range(total, pool.sources)
-  require is_least_cost(stretch.cost(stretch.low()), pool.sources, stretch.low())
+  require is_fair_cost(stretch.cost(stretch.low()), pool.sources, stretch.low())
   claim slopes_clear(stretch, pool.sources) and has_costs_of_fair_shares(stretch, pool.sources)
   claim every whole: Curve {
     if whole.has_offers(pool.offers) {
