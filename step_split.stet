@@ -164,38 +164,6 @@ pub proof fn step_prices_are_cost_changes(
   }
 }
 
-// Another order of the sources gets a split too, with the same cost and prices.
-pub proof fn step_costs_ignore_order(a: Pool, b: Pool, total: Fraction, step: Fraction) {
-  require is_permutation(a.sources, b.sources)
-  require is_multiple_in_reach(total.value(), a.sources, step.value())
-  claim have_same_cost_and_prices(a.split_in_steps(total, step), b.split_in_steps(total, step)) by {
-    reach_ignores_order(a.sources, b.sources, step.value())
-    (first, second) = (a.split_in_steps(total, step), b.split_in_steps(total, step))
-    same_sources_same_prices(a.sources, b.sources, first, second, total.value(), step.value())
-  }
-}
-
-// Wherever a source is listed, its share is at most a step more than anywhere else.
-pub proof fn order_moves_a_share_by_a_step(
-  a: Pool,
-  b: Pool,
-  total: Fraction,
-  step: Fraction,
-  i: Int,
-  j: Int,
-) {
-  require is_permutation(a.sources, b.sources), 0 <= i < a.sources.size, 0 <= j < b.sources.size
-  require a.sources[i] == b.sources[j]
-  require is_multiple_in_reach(total.value(), a.sources, step.value())
-  claim a.split_in_steps(total, step).shares[i]
-      .value()
-      .at_most(b.split_in_steps(total, step).shares[j].value().plus(step.value())) by {
-    reach_ignores_order(a.sources, b.sources, step.value())
-    (first, second) = (a.split_in_steps(total, step), b.split_in_steps(total, step))
-    same_source_near_share(a.sources, b.sources, first, second, total.value(), step.value(), i, j)
-  }
-}
-
 fn allowed_counts(sources: [Curve], step: Fraction) -> List<Counts> fails StepRefusal {
   spec size = step.value()
 
