@@ -1,6 +1,6 @@
 // Several sources that share one load. pool_meaning.stet defines the terms in the public claims.
 
-part sweep, split, step_search, step_split, order
+part sweep, stretch, split, step_search, step_split, order
 part pool_meaning
 part proofs/pool, proofs/changes, proofs/sweep, proofs/cheapest, proofs/stretch, proofs/order
 part proofs/step_search, proofs/step_split, proofs/step_order
@@ -56,35 +56,6 @@ fn Pool.range(self) -> Range {
   claim result.low.value() == lowest(@sources) and result.high.value() == highest(@sources)
 
   Range { low: @offers[0].amount, high: @offers[@offers.size - 1].amount }
-}
-
-// Returns the position of the offer from which the supply runs straight through this total to the
-// next offer, or none if the total is out of range. At a corner, it's the stretch before.
-fn Pool.find_stretch(self, total: Fraction) -> Size? {
-  claim (result is not none) == is_in_range(total.value(), @sources)
-  claim if result is some(index) { @takes_slope_from(index, total.value()) }
-
-  range = @range()
-  if not range.has(total) { return none }
-
-  var low = 0, high = @offers.size - 2
-  while low < high {
-    invariant offer_is_before(@offers[low], total.value(), @sources)
-    invariant high == @offers.size - 2
-      or not offer_is_before(@offers[high + 1], total.value(), @sources)
-
-    middle = low + (high - low) / 2
-    end = @offers[middle + 1].amount
-
-    // The lowest total has no stretch before it, so it takes the first that has some width.
-    if end.is_less_than(total) or end.is_at_most(range.low) {
-      low = middle + 1
-    } else {
-      high = middle
-    }
-  }
-
-  low
 }
 
 // Returns the cheapest cost of an offer's amount. Its price is one of the sources' own slopes, so

@@ -68,12 +68,9 @@ pub fn Pool.split(self, total: Fraction) -> Split fails OutOfRange {
     met_total_is_in_range(@sources, other, total.value())
   }
 
-  index = @find_stretch(total) else fail OutOfRange { total, range: @range() }
-
-  // This is the only part of the pooled curve that a split needs.
-  stretch = curve_of_offers(@offers[index..index + 2], start_cost: @cost_of_offer(index))
-  proof stretch_is_pooled(stretch, self, index, total.value())
-  price = stretch.slope_at(total) else panic("the stretch holds the total")
+  stretch = @stretch_at(total) else fail OutOfRange { total, range: @range() }
+  price = stretch.price
+  proof stretch_is_pooled(stretch, self, total.value())
   supplies = @sources.map(source => source.supply_at(price))
   proof ranges_add_up(supplies, @sources, price.value())
   shares = share_out(supplies, total)
@@ -83,8 +80,7 @@ pub fn Pool.split(self, total: Fraction) -> Split fails OutOfRange {
   // Each source is at its best at one price, which is what makes the split the cheapest.
   prove all_earn_most(@sources, values(shares), price.value())
   proof one_price_is_cheapest(@sources, values(shares), price.value())
-  cost = stretch.cost_at(total) else panic("a total that has a slope has a cost")
-  Split { shares, cost, price }
+  Split { shares, cost: @cost_along(stretch, total), price }
 }
 
 // Picks an amount from each range so that they add up to the total. Each is the same part of the

@@ -121,9 +121,7 @@ pub fn Pool.split_in_steps(self, total: Fraction, step: Fraction) -> StepSplit f
   // At the ordinary split's price, each source supplies within a step of its ordinary amount. So
   // the search has about one step to go for each source, however small the steps are.
   proof reach_is_in_range(@sources, size)
-  index = @find_stretch(total) else panic("a total that's within reach is in range")
-  guess = curve_of_offers(@offers[index..index + 2], start_cost: Fraction(0)).slope_at(total)
-    else panic("the stretch holds the total")
+  guess = @stretch_at(total)?.price else panic("a total that's within reach is in range")
   start = supply_in_steps(@sources, guess, step)
   last_price = price_of_reaching(count, start, @sources, step)
   next_price = price_of_reaching(count.add_int(1), start, @sources, step)

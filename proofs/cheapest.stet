@@ -202,3 +202,20 @@ proof fn same_slopes_same_costs(curve: Curve, sources: [Curve]) {
     laws.sign_of_gap(fair_cost(curve, sources, x), curve.cost(x))
   }
 }
+
+// A curve whose costs count from its own start gives what the fair shares add to their cost there.
+proof fn fair_cost_rises_alike(curve: Curve, sources: [Curve], start_cost: Rational, x: Rational) {
+  spec low = curve.low()
+
+  require slopes_clear(curve, sources), curve.allows(x)
+  require curve.cost(low) == zero(), is_fair_cost(start_cost, sources, low)
+
+  claim start_cost.plus(curve.cost(x)).equals(fair_cost(curve, sources, x))
+
+  prove clears(sources, low, curve.slope(low))
+  never_drifts_up(curve, sources, low, x)
+  never_drifts_up(curve, sources, x, low)
+  unfold drift(curve, sources, low, x)
+  unfold drift(curve, sources, x, low)
+  laws.as_integers([start_cost, curve.cost(x), fair_cost(curve, sources, x)], [], [])
+}

@@ -1,4 +1,4 @@
-// Why the stretch between two of a pool's offers has the whole pooled curve's cost and slope.
+// Why the stretch between two of a pool's offers has the whole pooled curve's slope.
 
 part of pool
 
@@ -19,6 +19,14 @@ spec fn Pool.takes_slope_from(self, index: Int, total: Rational) -> Bool {
     and (start.below(end) or (total == lowest(@sources) and total == highest(@sources)))
 }
 
+spec fn Stretch.is_of(self, pool: Pool, total: Rational) -> Bool {
+  is_in_range(total, pool.sources)
+    and pool.takes_slope_from(@index, total)
+    and @curve.has_offers(pool.offers[@index..@index + 2])
+    and @curve.cost(@curve.low()) == zero()
+    and @price.value() == @curve.slope(total)
+}
+
 proof fn stretch_has_slope(stretch: Curve, whole: Curve, pool: Pool, index: Int, total: Rational) {
   require pool.takes_slope_from(index, total), whole.has_offers(pool.offers)
   require stretch.has_offers(pool.offers[index..index + 2])
@@ -33,21 +41,21 @@ proof fn stretch_has_slope(stretch: Curve, whole: Curve, pool: Pool, index: Int,
   }
 }
 
-proof fn stretch_is_pooled(stretch: Curve, pool: Pool, index: Int, total: Rational) {
-  require pool.takes_slope_from(index, total), stretch.has_offers(pool.offers[index..index + 2])
-  require is_in_range(total, pool.sources)
-  require is_fair_cost(stretch.cost(stretch.low()), pool.sources, stretch.low())
-  claim slopes_clear(stretch, pool.sources) and has_costs_of_fair_shares(stretch, pool.sources)
+proof fn stretch_is_pooled(stretch: Stretch, pool: Pool, total: Rational) {
+  spec (index, price) = (stretch.index, stretch.price.value())
+
+  require stretch.is_of(pool, total)
+
+  claim slopes_clear(stretch.curve, pool.sources) and stretch.curve.allows(total)
+  claim clears(pool.sources, total, price)
   claim every whole: Curve {
     if whole.has_offers(pool.offers) {
-      whole.slope(total) == stretch.slope(total)
-        and whole.is_marginal_cost(total, whole.slope(total))
+      whole.slope(total) == price and whole.is_marginal_cost(total, price)
     }
   } by {
-    stretch_has_slope(stretch, whole, pool, index, total)
+    stretch_has_slope(stretch.curve, whole, pool, index, total)
     whole.slope_is_marginal_cost(total)
   }
 
-  offers_make_slopes_clear(stretch, pool.sources, pool.offers[index..index + 2])
-  same_slopes_same_costs(stretch, pool.sources)
+  offers_make_slopes_clear(stretch.curve, pool.sources, pool.offers[index..index + 2])
 }
