@@ -14,12 +14,16 @@ import ./piece { Piece, is_paying }
 import ./ranking { Entry, Ranking }
 import ./rational as laws { Rational, sum_of, sum_of_first, zero }
 
-// `offers` is what the sources supply together. A pool keeps no costs, since each offer's can be as
-// long as all the sources' numbers together.
+// `offers` is what the sources supply together. They come in pairs, one for each price at which the
+// supply changes: first the amount without the units that are tied at that price, and then with
+// them. A pool keeps no costs, since each offer's can be as long as all the sources' numbers
+// together.
 pub type Pool { pub readonly sources: List<Curve>, offers: List<Offer> }
   claim is_total_supply(@offers, @sources)
 
 Pool is Equal
+
+fn offer_takes_ties(index: Int) -> Bool { index % 2 == 1 }
 
 // With no sources, the only total is 0, and it costs nothing.
 pub fn Pool.new(take sources: List<Curve>) -> Pool {
@@ -64,8 +68,7 @@ fn Pool.cost_of_offer(self, index: Size) -> Fraction {
   proved require index < @offers.size
   claim is_fair_cost(result.value(), @sources, @offers[index].amount.value())
 
-  // Offers come in pairs, and the second of each includes the tied units.
-  (price, takes_ties) = (@offers[index].price, index % 2 == 1)
+  (price, takes_ties) = (@offers[index].price, offer_takes_ties(index))
   shares = @sources.map(source => source.supply_end(price, takes_ties))
   proof supply_is_cheapest(@sources, values(shares), price.value(), takes_ties)
   prove @offers[index].amount.value() == supplied(@sources, price.value(), takes_ties)

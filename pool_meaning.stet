@@ -54,10 +54,10 @@ spec fn is_total_supply(offers: [Offer], sources: [Curve]) -> Bool {
     and are_supplied(sources, offers)
 }
 
-// Each offer is what the sources supply at its price, and every second one takes the ties.
+// Each offer is what the sources supply at its price.
 spec fn are_supplied(sources: [Curve], offers: [Offer]) -> Bool {
   every index, offer in offers {
-    offer.amount.value() == supplied(sources, offer.price.value(), index % 2 == 1)
+    offer.amount.value() == supplied(sources, offer.price.value(), offer_takes_ties(index))
   }
 }
 
