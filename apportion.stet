@@ -4,6 +4,7 @@ part proofs/apportion
 
 import big { Division, Integer }
 import ./fraction { Fraction }
+import ./integers { add_up, numbers }
 import ./ranking { Entry, Ranking }
 import ./rational as laws { ratio }
 
@@ -68,24 +69,7 @@ fn rank_of(excess: Integer) -> Fraction? {
   Fraction.of_integers(excess.neg(), Integer.from_int(1))
 }
 
-pub fn add_up(terms: [Integer]) -> Integer {
-  claim result.value() == numbers(terms).sum()
-
-  var total = Integer.from_int(0)
-  for term in terms { total = total.add(term) }
-  total
-}
-
 // Claims are written in terms of these definitions, which are never compiled.
-
-pub spec fn numbers(integers: [Integer]) -> [Int] {
-  opaque
-
-  claim result.size == integers.size
-  claim every index in 0..integers.size { result[index] == integers[index].value() }
-
-  integers.map(each => each.value())
-}
 
 pub spec fn can_hold(sizes: [Int], count: Int) -> Bool {
   0 <= count <= sizes.sum() and every size in sizes { size >= 0 }

@@ -6,9 +6,10 @@ part proofs/pool, proofs/changes, proofs/sweep, proofs/cheapest, proofs/stretch,
 part proofs/step_search, proofs/step_split, proofs/step_order
 
 import big { Integer }
-import ./apportion { add_up, apportion, is_apportioned, numbers, whole_part }
+import ./apportion { apportion, is_apportioned, whole_part }
 import ./curve { Counts, Curve, Offer, Range, StepRefusal, offers_rise_before }
 import ./fraction { Fraction, values }
+import ./integers { add_up, numbers }
 import ./multiple as multiples { amount_of, count_down, is_multiple, multiple, steps_within }
 import ./piece { Piece, is_paying }
 import ./ranking { Entry, Ranking }
