@@ -5,7 +5,7 @@ part of pool
 // The counts that earn the most at a price, for each source and for all of them together.
 data StepSupply { price: Fraction, own: List<Counts>, total: Counts }
 
-fn supply_in_steps(sources: [Curve], price: Fraction, step: Fraction) -> StepSupply {
+fn StepSupply.at(price: Fraction, sources: [Curve], step: Fraction) -> StepSupply {
   proved require all_take_steps(sources, step.value())
   claim result.price == price and result.is_from(sources, step.value())
 

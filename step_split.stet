@@ -48,9 +48,9 @@ pub fn Pool.reach_in_steps(self, step: Fraction) -> Range fails StepRefusal {
     }
   }
 
-  allowed = allowed_counts(@sources, step)
+  limits = limits_of_sources(@sources, step)
   proof reach_is_exact(@sources, size)
-  total_counts(allowed).amounts(step)
+  total_counts(limits).amounts(step)
 }
 
 // Returns the cheapest way for the sources to meet this total in steps of this size.
@@ -122,7 +122,7 @@ pub fn Pool.split_in_steps(self, total: Fraction, step: Fraction) -> StepSplit f
   // the search has about one step to go for each source, however small the steps are.
   proof reach_is_in_range(@sources, size)
   guess = @stretch_at(total)?.price else panic("a total that's within reach is in range")
-  start = supply_in_steps(@sources, guess, step)
+  start = StepSupply.at(guess, @sources, step)
   last_price = price_of_reaching(count, start, @sources, step)
   next_price = price_of_reaching(count.add_int(1), start, @sources, step)
 
@@ -130,7 +130,7 @@ pub fn Pool.split_in_steps(self, total: Fraction, step: Fraction) -> StepSplit f
   price = last_price else next_price else guess
   proof supply_is_within_reach(@sources, price.value(), size)
   prove clears_in_steps(@sources, steps, price.value(), size)
-  counts = share_out_steps(supply_in_steps(@sources, price, step), count)
+  counts = share_out_steps(StepSupply.at(price, @sources, step), count)
   shares = counts.map(taken => amount_of(taken, step))
 
   // Each source is at its best at one price, which is what makes the split the cheapest.
@@ -162,7 +162,8 @@ pub proof fn step_prices_are_cost_changes(
   }
 }
 
-fn allowed_counts(sources: [Curve], step: Fraction) -> List<Counts> fails StepRefusal {
+// Returns the lowest and highest count that each source allows.
+fn limits_of_sources(sources: [Curve], step: Fraction) -> List<Counts> fails StepRefusal {
   spec size = step.value()
 
   claim succeeds == all_take_steps(sources, size)
@@ -174,19 +175,19 @@ fn allowed_counts(sources: [Curve], step: Fraction) -> List<Counts> fails StepRe
 
   if step.is_at_most(Fraction(0)) { fail :step_not_positive(step) }
 
-  var allowed = List<Counts>()
+  var limits = List<Counts>()
   for position, source in sources {
-    invariant allowed.size == position and every done in 0..position {
+    invariant limits.size == position and every done in 0..position {
       sources[done].takes_steps_of(size)
-        and allowed[done].low.value() == sources[done].fewest_steps(size)
-        and allowed[done].high.value() == sources[done].most_steps(size)
+        and limits[done].low.value() == sources[done].fewest_steps(size)
+        and limits[done].high.value() == sources[done].most_steps(size)
     }
 
     counts = source.allowed_counts(step) else fail :no_multiple_in_source(position)
-    allowed.push(counts)
+    limits.push(counts)
   }
 
-  allowed
+  limits
 }
 
 fn total_counts(parts: [Counts]) -> Counts {
