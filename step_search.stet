@@ -32,9 +32,24 @@ fn price_of_reaching(
   start.price
 }
 
-table Direction | sign: Int {
-  up            | 1
-  down          | -1
+// A move changes a count by `sign`, and the step that it takes or gives back ends `to_step_end`
+// above that count. A walk starts with the tied steps already taken if `takes_ties` is set.
+table Direction | sign: Int | to_step_end: Int | takes_ties: Bool {
+  up            | 1         | 1                | true
+  down          | -1        | 0                | false
+}
+
+// Returns the end of these counts from which a walk sets out.
+fn Direction.start_in(self, counts: Counts) -> Integer {
+  if @takes_ties { counts.high } else { counts.low }
+}
+
+// Moves are ranked by what they add to the cost, so a saving counts as a negative price. This turns
+// a step's price into its move's, and back.
+fn Direction.apply_sign(self, take price: Fraction) -> Fraction {
+  claim result.value() == @signed(price.value())
+
+  if @sign > 0 { price } else { price.neg() }
 }
 
 // Moves one source at a time by one step, always where that adds the least cost or saves the most,
@@ -49,34 +64,28 @@ fn walk_to(
   spec size = step.value()
 
   proved require start.is_from(sources, size)
-  proved require if direction is :up {
-    start.total.high.value() < count.value()
-  } else {
-    count.value() <= start.total.low.value()
-  }
+  proved require direction.leads(
+    direction.start_in(start.total).value() + direction.to_step_end,
+    count.value(),
+  )
 
   claim is_price_of_reaching(result, sources, count.value(), size)
 
-  var counts = start.own.map(own => if direction is :up { own.high } else { own.low })
+  var counts = start.own.map(own => direction.start_in(own))
   var choices = Ranking(List.filled_by(sources.size, index => {
     price_of_move(sources[index], counts[index], direction, step)
   }))
 
   // The upper end of the step that's next to be taken or given back.
-  var end = if direction is :up { start.total.high.add_int(1) } else { start.total.low }
+  var end = direction.start_in(start.total).add_int(direction.to_step_end)
   spec var price = start.price.value()
-  proof supplied_counts_are_best(sources, numbers(counts), price, size, direction is :up)
+  proof supplied_counts_are_best(sources, numbers(counts), price, size, direction.takes_ties)
   loop {
     // Every source is at its best at the price of the latest move.
     invariant are_best_counts(sources, numbers(counts), price, size)
     invariant are_choices(choices, sources, numbers(counts), direction, size)
-    invariant end.value() == numbers(counts).sum() + if direction is :up { 1 } else { 0 }
-    invariant if direction is :up {
-      end.value() <= count.value()
-    } else {
-      count.value() <= end.value()
-    }
-
+    invariant end.value() == numbers(counts).sum() + direction.to_step_end
+    invariant direction.leads(end.value(), count.value())
     decreases max(count.value() - end.value(), end.value() - count.value())
 
     spec before = numbers(counts)
@@ -87,9 +96,7 @@ fn walk_to(
 
     proof best_move_sets_price(sources, before, price, size, direction, choices, best)
     spec price = direction.signed(best.key.value())
-    if end.compare(count) == 0 {
-      return if direction is :up { best.key } else { best.key.neg() }
-    }
+    if end.compare(count) == 0 { return direction.apply_sign(best.key) }
 
     at = best.position
     counts[at] = counts[at].add_int(direction.sign)
@@ -99,13 +106,15 @@ fn walk_to(
   }
 }
 
-// A saving counts as a negative price. Returns none if the source can go no further.
+// Returns none if the source can go no further.
 fn price_of_move(source: Curve, count: Integer, direction: Direction, step: Fraction) -> Fraction? {
   proved require zero().below(step.value())
   claim is_price_of_move(result, source, count.value(), direction, step.value())
 
-  match direction {
+  price = try match direction {
     :up => source.price_of_step(count, step)
-    :down => (try source.price_of_step(count.add_int(-1), step)).neg()
+    :down => source.price_of_step(count.add_int(-1), step)
   }
+
+  direction.apply_sign(price)
 }

@@ -69,6 +69,11 @@ spec fn Direction.signed(self, price: Rational) -> Rational {
   if self is :up { price } else { zero().minus(price) }
 }
 
+// Going this way from one count comes to the other, or is there already.
+inline spec fn Direction.leads(self, from: Int, to: Int) -> Bool {
+  if self is :up { from <= to } else { to <= from }
+}
+
 // The lower end of the step that a move from this count takes or gives back.
 inline spec fn Direction.step_from(self, count: Int) -> Int {
   if self is :up { count } else { count - 1 }
@@ -217,7 +222,7 @@ proof fn best_move_sets_price(
   spec at = best.position
   spec later = direction.signed(best.key.value())
   spec moved = counts.with_item_at(at, counts[at] + direction.sign)
-  spec end = counts.sum() + if direction is :up { 1 } else { 0 }
+  spec end = counts.sum() + direction.to_step_end
 
   claim are_best_counts(sources, moved, later, step)
     and moved.sum() == counts.sum() + direction.sign
