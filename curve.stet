@@ -121,9 +121,9 @@ pub fn Curve.fixed(amount: Fraction, cost: Fraction) -> Curve {
     and result.pieces[0].end == amount
   claim result.cost(amount.value()) == cost.value()
 
-  proof laws.zero_laws(amount.value())
-  proof laws.zero_laws(cost.value())
-  proof laws.zero_laws(zero())
+  proof laws.times_zero_is_zero(amount.value())
+  proof laws.adding_zero_changes_nothing(cost.value())
+  proof laws.adding_zero_changes_nothing(zero())
   Curve { pieces: [Piece { start: amount, end: amount, constant: cost }] }
 }
 

@@ -96,8 +96,8 @@ fn divide_exactly(number: Integer, factor: Integer) -> Integer {
 pub fn Fraction.add(self, other: Fraction) -> Fraction {
   claim result.value() == @value().plus(other.value())
 
-  proof laws.zero_sums(@value())
-  proof laws.zero_sums(other.value())
+  proof laws.adding_zero_changes_nothing(@value())
+  proof laws.adding_zero_changes_nothing(other.value())
   if @is_zero() { return other }
   if other.is_zero() { return self }
 
@@ -129,8 +129,8 @@ pub fn Fraction.sub(self, other: Fraction) -> Fraction {
 pub fn Fraction.mul(self, other: Fraction) -> Fraction {
   claim result.value() == @value().times(other.value())
 
-  proof laws.zero_laws(@value())
-  proof laws.zero_laws(other.value())
+  proof laws.times_zero_is_zero(@value())
+  proof laws.times_zero_is_zero(other.value())
   if @is_zero() { return self }
   if other.is_zero() { return other }
 
@@ -171,7 +171,7 @@ pub fn Fraction.sum(terms: [Fraction]) -> Fraction {
     group = terms[done..end]
     proof laws.sums_join(values(terms)[..done], values(group))
     proof laws.same_sum(values(terms)[..end], values(terms)[..done] + values(group))
-    proof laws.zero_sums(group[0].value())
+    proof laws.adding_zero_changes_nothing(group[0].value())
     total = if group is [only] { total.add(only) } else { total.add(Fraction.sum(group)) }
     done = end
   }

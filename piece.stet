@@ -48,8 +48,8 @@ internal fn Piece.cost_at(self, amount: Fraction) -> Fraction {
 internal fn Piece.slope_at(self, amount: Fraction) -> Fraction {
   claim result.value() == @slope(amount.value())
 
-  proof laws.zero_laws(amount.value().plus(amount.value()))
-  proof laws.zero_laws(@linear.value())
+  proof laws.times_zero_is_zero(amount.value().plus(amount.value()))
+  proof laws.adding_zero_changes_nothing(@linear.value())
   if @quadratic.is_zero() { return @linear }
 
   // Doubling a long fraction is much quicker than adding it to itself.

@@ -93,8 +93,8 @@ proof fn sum_bends_as_both_do(sum: Piece, left: Curve, right: Curve, i: Int, j: 
   claim left.slope(start).plus(right.slope(start)).at_most(sum.slope(start))
 
   prove sum.covers(start) and sum.covers(end)
-  laws.zero_laws(zero())
-  laws.sums_regroup(zero(), a.quadratic.value(), zero(), b.quadratic.value())
+  laws.adding_zero_changes_nothing(zero())
+  laws.sums_keep_order(zero(), a.quadratic.value(), zero(), b.quadratic.value())
 
   sum.slopes_add_up(a, b, end)
   slope_in_piece(left, i, end)
@@ -105,5 +105,5 @@ proof fn sum_bends_as_both_do(sum: Piece, left: Curve, right: Curve, i: Int, j: 
   // Neither curve's slope falls at the start, so their sum's doesn't.
   piece_is_no_flatter(left, i, start)
   piece_is_no_flatter(right, j, start)
-  laws.sums_regroup(left.slope(start), a.slope(start), right.slope(start), b.slope(start))
+  laws.sums_keep_order(left.slope(start), a.slope(start), right.slope(start), b.slope(start))
 }

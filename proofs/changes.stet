@@ -170,10 +170,10 @@ proof fn bent_piece_bends(
     == if is_paying(first, price, takes_ties) { zero().plus(rise) } else { zero() }
   prove off.adds(price, takes_ties)
     == if is_paying(last, price, takes_ties) { zero().plus(fall) } else { zero() }
-  laws.zero_sums(rise)
-  laws.zero_sums(fall)
-  laws.zero_sums(zero())
-  laws.differences(start, start, start)
+  laws.adding_zero_changes_nothing(rise)
+  laws.adding_zero_changes_nothing(fall)
+  laws.adding_zero_changes_nothing(zero())
+  laws.minus_itself_is_zero(start)
   if is_paying(last, price, takes_ties) {
     prove x == end and is_paying(first, price, takes_ties)
   } else if not is_paying(first, price, takes_ties) {

@@ -29,7 +29,7 @@ proof fn charge_rises_by(charge: Charge, low: Rational, x: Rational, slope: Rati
   units_run_between_nearest(charge, x)
   if charge.nearest(low) == charge.nearest(x) {
     prove slope.times(x.minus(low)).equals(zero()) by { laws.as_integers([low, x, slope], [], []) }
-    laws.zero_laws(charge.cost(low))
+    laws.adding_zero_changes_nothing(charge.cost(low))
   } else {
     prove units.equals(first.plus(x.minus(low))) by {
       laws.as_integers([low, x, charge.nearest(zero())], [], [])
@@ -116,9 +116,9 @@ proof fn charge_is_within_rate(charged: Curve, plain: Curve, charge: Charge) {
 proof fn empty_charge_is_free(curve: Curve, charge: Charge) {
   require charge.rate.value() == zero() or charge.start.value() == charge.end.value()
   claim every x: Rational { curve.cost(x).plus(charge.cost(x)) == curve.cost(x) } by {
-    laws.differences(zero(), zero(), zero())
-    laws.zero_laws(charge.rate.value())
-    laws.zero_laws(charge.units(x))
-    laws.zero_laws(curve.cost(x))
+    laws.minus_itself_is_zero(zero())
+    laws.times_zero_is_zero(charge.rate.value())
+    laws.times_zero_is_zero(charge.units(x))
+    laws.adding_zero_changes_nothing(curve.cost(x))
   }
 }

@@ -160,7 +160,7 @@ proof fn drift_is_tiny(curve: Curve, sources: [Curve], x: Rational, z: Rational,
     (first, second) = (drift(curve, sources, x, y), drift(curve, sources, y, z))
     drifts_add(curve, sources, x, y, z)
     laws.doubling_distributes(first, second, halvings - 1)
-    laws.sums_regroup(
+    laws.sums_keep_order(
       laws.doubled(first, halvings - 1),
       drift_limit(curve, x, y),
       laws.doubled(second, halvings - 1),
@@ -169,7 +169,7 @@ proof fn drift_is_tiny(curve: Curve, sources: [Curve], x: Rational, z: Rational,
 
     whole = laws.doubled(drift(curve, sources, x, z), halvings - 1)
     parts = drift_limit(curve, x, y).plus(drift_limit(curve, y, z))
-    laws.sums_regroup(whole, parts, whole, parts)
+    laws.sums_keep_order(whole, parts, whole, parts)
     limits_halve(x, z, curve.slope(x), curve.slope(y), curve.slope(z))
   }
 }
@@ -189,7 +189,7 @@ proof fn same_slopes_same_costs(curve: Curve, sources: [Curve]) {
 
   low = curve.low()
   prove clears(sources, low, curve.slope(low))
-  laws.differences(curve.cost(low), low, low)
+  laws.minus_itself_is_zero(curve.cost(low))
   prove every x: Rational {
     if curve.allows(x) { curve.cost(x) == fair_cost(curve, sources, x) }
   } by {

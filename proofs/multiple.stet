@@ -36,7 +36,7 @@ pub proof fn multiples_add(j: Int, k: Int, step: Rational) {
 pub proof fn no_steps_are_zero(step: Rational) {
   claim multiple(0, step) == zero()
 
-  laws.zero_laws(step)
+  laws.times_zero_is_zero(step)
 }
 
 pub proof fn next_multiple(count: Int, step: Rational) {

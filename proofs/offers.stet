@@ -41,7 +41,7 @@ proof fn slope_is_on_line(piece: Piece, before: Offer, after: Offer, x: Rational
   piece.slope_rises_by(start, x)
   laws.sign_of_gap(start, end)
   laws.quotient_is_unique(piece.slope(end).minus(piece.slope(start)), end.minus(start), a.plus(a))
-  laws.differences(piece.slope(x), piece.slope(start), zero())
+  laws.difference_adds_back(piece.slope(x), piece.slope(start))
 }
 
 proof fn runs_along_span(curve: Curve, piece: Piece, before: Offer, after: Offer) {

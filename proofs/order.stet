@@ -134,8 +134,8 @@ proof fn one_share(source: Curve, share: Rational) {
   claim sum_of([share]) == share and cost_of([source], [share]) == source.cost(share)
   claim meets([source], [share], share) == source.allows(share)
 
-  laws.zero_sums(share)
-  laws.zero_sums(source.cost(share))
+  laws.adding_zero_changes_nothing(share)
+  laws.adding_zero_changes_nothing(source.cost(share))
 }
 
 proof fn flat_costs_no_more(
@@ -183,7 +183,7 @@ proof fn nested_costs_no_more(
   one_share(group.curve, share)
   shares_join([group.curve], others, [share], rest)
   nested.no_shares_cost_less([share] + rest, total)
-  laws.sums_regroup(
+  laws.sums_keep_order(
     group.curve.cost(share),
     cost_of(group.sources, own),
     cost_of(others, rest),

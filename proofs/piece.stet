@@ -216,10 +216,10 @@ internal proof fn Piece.level_cost(self, x: Rational) {
   require @linear.value() == zero(), @quadratic.value() == zero()
   claim @cost(x) == @constant.value() and @slope(x) == zero()
 
-  laws.zero_laws(x)
-  laws.zero_laws(x.plus(x))
-  laws.zero_laws(@constant.value())
-  laws.zero_laws(zero())
+  laws.times_zero_is_zero(x)
+  laws.times_zero_is_zero(x.plus(x))
+  laws.adding_zero_changes_nothing(@constant.value())
+  laws.adding_zero_changes_nothing(zero())
 }
 
 internal proof fn Piece.supplies_within(self, price: Rational, takes_ties: Bool) {
@@ -276,7 +276,7 @@ internal proof fn Piece.cost_is_area(self, x: Rational) {
   }
 
   @cost_rises_by(start, x)
-  laws.differences(@cost(x), @cost(start), zero())
+  laws.difference_adds_back(@cost(x), @cost(start))
 }
 
 internal proof fn Piece.end_cost_is_area(self, mean: Rational) {

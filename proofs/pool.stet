@@ -56,7 +56,12 @@ proof fn widths_add_up(lows: [Rational], highs: [Rational], widths: [Rational], 
   if count > 0 {
     last = count - 1
     widths_add_up(lows, highs, widths, last)
-    laws.sums_regroup(sum_of_first(last, highs), sum_of_first(last, lows), highs[last], lows[last])
+    laws.differences_regroup(
+      sum_of_first(last, highs),
+      sum_of_first(last, lows),
+      highs[last],
+      lows[last],
+    )
   }
 }
 
@@ -70,9 +75,10 @@ proof fn part_reaches_total(least: Rational, most: Rational, total: Rational, pa
 
   claim is_proper(part) and part_way(least, most, part) == total
 
-  laws.differences(least, least, total)
-  laws.differences(least, total, most)
-  laws.differences(total, least, least)
+  laws.sign_of_gap(least, total)
+  laws.subtracting_keeps_order(least, total, most)
+  laws.difference_adds_back(total, least)
+  laws.times_zero_is_zero(most.minus(least))
   laws.takes_part_of_any(part, most.minus(least))
 }
 
@@ -82,10 +88,11 @@ proof fn part_way_is_between(low: Rational, high: Rational, part: Rational) {
 
   width = high.minus(low)
   laws.takes_part_of_any(part, width)
-  laws.zero_laws(low)
-  laws.differences(low, zero(), part.times(width))
-  laws.differences(low, part.times(width), width)
-  laws.differences(high, low, low)
+  laws.adding_zero_changes_nothing(low)
+  laws.adding_keeps_order(low, zero(), part.times(width))
+  laws.adding_keeps_order(low, part.times(width), width)
+  laws.difference_adds_back(high, low)
+  laws.sign_of_gap(low, high)
 }
 
 proof fn equal_parts_add_up(
@@ -105,14 +112,16 @@ proof fn equal_parts_add_up(
     == part_way(sum_of_first(count, lows), sum_of_first(count, highs), part)
 
   if count == 0 {
-    laws.zero_laws(part)
+    laws.times_zero_is_zero(part)
+    laws.adding_zero_changes_nothing(zero())
+    laws.minus_itself_is_zero(zero())
   } else {
     equal_parts_add_up(lows, highs, shares, part, count - 1)
     (least, most) = (sum_of_first(count - 1, lows), sum_of_first(count - 1, highs))
     (low, high) = (lows[count - 1], highs[count - 1])
     laws.sums_regroup(least, part.times(most.minus(least)), low, part.times(high.minus(low)))
     laws.products_distribute(part, most.minus(least), high.minus(low))
-    laws.sums_regroup(most, least, high, low)
+    laws.differences_regroup(most, least, high, low)
   }
 }
 
@@ -167,7 +176,7 @@ proof fn profit_adds_up(sources: [Curve], count: Int, shares: [Rational], price:
   amount = sum_of_first(count, shares)
   cost = sum_of_first(count, costs(sources, shares))
   laws.products_distribute(price, amount, shares[count])
-  laws.sums_regroup(
+  laws.differences_regroup(
     price.times(amount),
     cost,
     price.times(shares[count]),
@@ -193,7 +202,7 @@ proof fn earn_most_together(
     earn_most_together(sources, last, shares, other, price)
     profit_adds_up(sources, last, shares, price)
     profit_adds_up(sources, last, other, price)
-    laws.sums_regroup(
+    laws.sums_keep_order(
       profit_of_first(sources, last, other, price),
       profit_of_first(sources, last, shares, price),
       sources[last].profit(other[last], price),
@@ -209,7 +218,7 @@ proof fn costs_no_less(sources: [Curve], shares: [Rational], other: [Rational], 
 
   earn_most_together(sources, shares.size, shares, other, price)
   pay = price.times(sum_of(shares))
-  laws.differences(pay, cost_of(sources, shares), cost_of(sources, other))
+  laws.taking_more_leaves_less(pay, cost_of(sources, shares), cost_of(sources, other))
 }
 
 proof fn one_price_is_cheapest(sources: [Curve], shares: [Rational], price: Rational) {

@@ -126,13 +126,16 @@ pub proof fn order_is_transitive(a: Rational, b: Rational, c: Rational) {
 
 // Sums and products.
 
-pub proof fn zero_laws(a: Rational) {
-  claim a.plus(zero()) == a and a.times(zero()) == zero() and zero().times(a) == zero()
+pub proof fn adding_zero_changes_nothing(a: Rational) {
+  claim zero().plus(a).equals(a) and a.plus(zero()).equals(a)
 
-  ratio_is(a, a.top, a.bottom)
-  ratio_plus(a.top, a.bottom, 0, 1)
-  ratio_times(a.top, a.bottom, 0, 1)
-  ratio_equality(0, a.bottom, 0, 1)
+  as_integers([a], [], [])
+}
+
+pub proof fn times_zero_is_zero(a: Rational) {
+  claim a.times(zero()).equals(zero()) and zero().times(a).equals(zero())
+
+  as_integers([a], [], [])
 }
 
 // Over a common denominator, a fact about rationals is one about integers.
@@ -183,46 +186,51 @@ pub proof fn same_bottom(a: Int, b: Int, bottom: Int) {
 }
 
 pub proof fn sums_regroup(a: Rational, b: Rational, c: Rational, d: Rational) {
-  claim a.plus(b).plus(c.plus(d)) == a.plus(c).plus(b.plus(d))
-  claim a.minus(b).plus(c.minus(d)) == a.plus(c).minus(b.plus(d))
-  claim if a.at_most(b) and c.at_most(d) { a.plus(c).at_most(b.plus(d)) }
+  claim a.plus(b).plus(c.plus(d)).equals(a.plus(c).plus(b.plus(d)))
 
-  terms = [a, b, c, d]
-  bottom = common_bottom(terms)
-  share_a_bottom(terms)
-  (w, x) = (terms[0].top_over(bottom), terms[1].top_over(bottom))
-  (y, z) = (terms[2].top_over(bottom), terms[3].top_over(bottom))
-  same_bottom(w, x, bottom)
-  same_bottom(y, z, bottom)
-  same_bottom(w, y, bottom)
-  same_bottom(x, z, bottom)
-  same_bottom(w + x, y + z, bottom)
-  same_bottom(w - x, y - z, bottom)
-  same_bottom(w + y, x + z, bottom)
+  as_integers([a, b, c, d], [], [])
 }
 
-pub proof fn differences(a: Rational, b: Rational, c: Rational) {
-  claim b.plus(a.minus(b)) == a
-  claim b.at_most(c) == a.minus(c).at_most(a.minus(b))
-  claim b.at_most(c) == b.minus(a).at_most(c.minus(a))
-  claim b.at_most(c) == a.plus(b).at_most(a.plus(c))
-  claim a.minus(a) == zero()
+pub proof fn differences_regroup(a: Rational, b: Rational, c: Rational, d: Rational) {
+  claim a.minus(b).plus(c.minus(d)).equals(a.plus(c).minus(b.plus(d)))
 
-  terms = [a, b, c]
-  bottom = common_bottom(terms)
-  share_a_bottom(terms)
-  (x, y, z) = (terms[0].top_over(bottom), terms[1].top_over(bottom), terms[2].top_over(bottom))
-  same_bottom(x, x, bottom)
-  same_bottom(x, y, bottom)
-  same_bottom(x, z, bottom)
-  same_bottom(y, x, bottom)
-  same_bottom(z, x, bottom)
-  same_bottom(y, z, bottom)
-  same_bottom(y, x - y, bottom)
-  same_bottom(x - z, x - y, bottom)
-  same_bottom(y - x, z - x, bottom)
-  same_bottom(x + y, x + z, bottom)
-  factor_cancels(0, 1, bottom)
+  as_integers([a, b, c, d], [], [])
+}
+
+pub proof fn sums_keep_order(a: Rational, b: Rational, c: Rational, d: Rational) {
+  claim if a.at_most(b) and c.at_most(d) { a.plus(c).at_most(b.plus(d)) }
+
+  as_integers([a, b, c, d], [], [])
+}
+
+pub proof fn difference_adds_back(a: Rational, b: Rational) {
+  claim b.plus(a.minus(b)).equals(a)
+
+  as_integers([a, b], [], [])
+}
+
+pub proof fn taking_more_leaves_less(a: Rational, b: Rational, c: Rational) {
+  claim b.at_most(c) == a.minus(c).at_most(a.minus(b))
+
+  as_integers([a, b, c], [], [])
+}
+
+pub proof fn subtracting_keeps_order(a: Rational, b: Rational, c: Rational) {
+  claim b.at_most(c) == b.minus(a).at_most(c.minus(a))
+
+  as_integers([a, b, c], [], [])
+}
+
+pub proof fn adding_keeps_order(a: Rational, b: Rational, c: Rational) {
+  claim b.at_most(c) == a.plus(b).at_most(a.plus(c))
+
+  as_integers([a, b, c], [], [])
+}
+
+pub proof fn minus_itself_is_zero(a: Rational) {
+  claim a.minus(a).equals(zero())
+
+  as_integers([a], [], [])
 }
 
 pub proof fn minus_adds_the_opposite(a: Rational, b: Rational) {
@@ -343,8 +351,6 @@ pub proof fn factors_swap(a: Rational, b: Rational, c: Rational) {
   as_integers([a, b, c], [], [])
 }
 
-pub proof fn zero_sums(a: Rational) { claim zero().plus(a).equals(a) and a.plus(zero()).equals(a) }
-
 pub proof fn bends_cancel(rate: Rational, first: Rational, last: Rational, x: Rational) {
   claim rate.times(x.minus(first))
     .plus(zero().minus(rate).times(x.minus(last)))
@@ -431,7 +437,7 @@ proof fn doubling_grows(a: Rational, times: Int) {
   if times > 0 {
     doubling_grows(a, times - 1)
     (least, last) = (ratio(times, a.bottom), doubled(a, times - 1))
-    sums_regroup(least, last, least, last)
+    sums_keep_order(least, last, least, last)
     same_bottom(times, times, a.bottom)
     same_bottom(times + 1, times + times, a.bottom)
   }

@@ -146,14 +146,14 @@ proof fn profits_are_limited(
   claim if are_best_counts(sources, counts_of(shares, step), price, step) { profit == limit }
 
   if end == 0 {
-    laws.zero_laws(price)
-    laws.differences(zero(), zero(), zero())
+    laws.times_zero_is_zero(price)
+    laws.minus_itself_is_zero(zero())
   } else {
     last = end - 1
     profits_are_limited(sources, last, shares, price, step)
     profit_adds_up(sources, last, shares, price)
     sources[last].multiple_earns_no_more(shares[last], price, step)
-    laws.sums_regroup(
+    laws.sums_keep_order(
       profit_of_first(sources, last, shares, price),
       sum_of_first(last, best_profits(sources, price, step)),
       sources[last].profit(shares[last], price),

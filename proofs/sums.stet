@@ -24,7 +24,7 @@ pub proof fn sums_join(a: [Rational], b: [Rational]) {
   claim sum_of(a + b) == sum_of(a).plus(sum_of(b))
 
   if b.size == 0 {
-    zero_laws(sum_of(a))
+    adding_zero_changes_nothing(sum_of(a))
   } else {
     rest = b[..b.size - 1]
     sums_join(a, rest)
@@ -111,7 +111,8 @@ pub proof fn rates_add_up(
     == sum_of_first(count, before).plus(sum_of_first(count, rates).times(step))
 
   if count == 0 {
-    zero_laws(step)
+    times_zero_is_zero(step)
+    adding_zero_changes_nothing(zero())
   } else {
     last = count - 1
     rates_add_up(before, rates, after, step, last)
@@ -146,6 +147,6 @@ pub proof fn extra_terms_add(before: [Rational], after: [Rational], extra: [Rati
   sums_join(early, extra)
   sums_join(early + extra, late)
   zeros_add_nothing(before[start..end], extra.size)
-  zero_laws(sum_of(early))
+  adding_zero_changes_nothing(sum_of(early))
   sums_swap(sum_of(early), sum_of(extra), sum_of(late))
 }

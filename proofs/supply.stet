@@ -212,8 +212,9 @@ proof fn pieces_supply_in_turn(curve: Curve, count: Int, price: Rational, takes_
     piece.supplies_within(price, takes_ties)
     piece.is_convex_between(price, piece.start.value(), piece.end.value())
     prove index == 0 or continues(curve.pieces[index - 1], piece)
-    laws.differences(piece.supplied(price, takes_ties), piece.start.value(), zero())
-    laws.zero_laws(curve.supplied_by_first(index, price, takes_ties))
+    laws.difference_adds_back(piece.supplied(price, takes_ties), piece.start.value())
+    laws.minus_itself_is_zero(piece.start.value())
+    laws.adding_zero_changes_nothing(curve.supplied_by_first(index, price, takes_ties))
     if paying_pieces_stop(curve, price, takes_ties, index) {
       supply_ends_at(curve, price, takes_ties, index, x)
     }

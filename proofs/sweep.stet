@@ -103,7 +103,7 @@ proof fn sweep_starts(changes: [SupplyChange], sources: [Curve]) {
   prove sweep_is_at(changes, 0, price) and add_up_at(changes, sources, price)
   laws.zeros_add_nothing(changes.map(change => change.adds(price, false)), changes.size)
   laws.zeros_add_nothing(changes.map(change => change.grows(price, false)), changes.size)
-  laws.zero_laws(lowest(sources))
+  laws.adding_zero_changes_nothing(lowest(sources))
 }
 
 proof fn change_grows_steadily(
@@ -181,12 +181,12 @@ proof fn sweep_jumps(
   claim supplied(sources, price, true) == supplied(sources, price, false).plus(sum_of(jumps))
   claim growing(changes, price, true) == growing(changes, price, false).plus(sum_of(bends))
 
-  laws.differences(price, price, price)
+  laws.minus_itself_is_zero(price)
   prove every index in start..start + jumps.size {
     changes[index].adds(price, true) == jumps[index - start]
   } by {
-    laws.zero_laws(changes[index].bend.value())
-    laws.zero_laws(changes[index].jump.value())
+    laws.times_zero_is_zero(changes[index].bend.value())
+    laws.adding_zero_changes_nothing(changes[index].jump.value())
   }
 
   laws.extra_terms_add(
@@ -245,7 +245,7 @@ proof fn climb_clears(changes: [SupplyChange], sources: [Curve], before: Offer, 
     price = before.price_toward(after, x)
     before.price_is_in_proportion(after, x)
     laws.rate_holds_throughout(growth, start, x, end, from, price, to)
-    laws.differences(x, start, start)
+    laws.difference_adds_back(x, start)
 
     // Only at the ends of the climb can a change be tied with the price.
     supply_grows_steadily(changes, sources, from, true, price, price.below(to))
