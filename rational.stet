@@ -1,10 +1,11 @@
 // The rational numbers, for claims to use. Nothing here is compiled.
 //
 // Each number has only one form, so a proof can put one in place of another that's `==` to it. The
-// arithmetic is opaque, so that other proofs go by the laws in proofs/rational.stet, and never have
-// to multiply out denominators.
+// arithmetic is opaque, so that other proofs go by the laws in proofs/arithmetic.stet, and never
+// have to multiply out denominators.
 
-part proofs/rational, proofs/coprime, proofs/algebra, proofs/sums
+part proofs/rational, proofs/arithmetic, proofs/coprime, proofs/algebra
+part proofs/sums, proofs/proportion, proofs/doubling
 
 import ./divisor { gcd, gcd_divides, gcd_scales }
 

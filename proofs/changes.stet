@@ -140,6 +140,14 @@ proof fn bent_piece_grows(piece: Piece, growth: Rational, x: Rational) {
   )
 }
 
+proof fn bends_cancel(rate: Rational, first: Rational, last: Rational, x: Rational) {
+  claim rate.times(x.minus(first))
+    .plus(zero().minus(rate).times(x.minus(last)))
+    .equals(rate.times(last.minus(first)))
+
+  laws.as_integers([rate, first, last, x], [], [])
+}
+
 proof fn bent_piece_bends(
   on: SupplyChange,
   off: SupplyChange,
@@ -165,7 +173,7 @@ proof fn bent_piece_bends(
   piece.supplies_within(price, takes_ties)
   bent_piece_grows(piece, growth, x)
   (rise, fall) = (growth.times(price.minus(first)), zero().minus(growth).times(price.minus(last)))
-  laws.bends_cancel(growth, first, last, price)
+  bends_cancel(growth, first, last, price)
   prove on.adds(price, takes_ties)
     == if is_paying(first, price, takes_ties) { zero().plus(rise) } else { zero() }
   prove off.adds(price, takes_ties)

@@ -140,11 +140,11 @@ proof fn slope_sides_with_end(
 
   curve.earns_most_at_slope(x)
   if price.below(slope) {
-    laws.dearer_buys_more(end, x, curve.cost(end), curve.cost(x), price, slope)
+    dearer_buys_more(end, x, curve.cost(end), curve.cost(x), price, slope)
   }
 
   if slope.below(price) {
-    laws.dearer_buys_more(x, end, curve.cost(x), curve.cost(end), slope, price)
+    dearer_buys_more(x, end, curve.cost(x), curve.cost(end), slope, price)
   }
 }
 

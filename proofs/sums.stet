@@ -12,13 +12,6 @@ pub proof fn last_term_adds(terms: [Rational]) {
   claim sum_of(terms) == sum_of(terms[..terms.size - 1]).plus(terms[terms.size - 1])
 }
 
-pub proof fn sums_swap(a: Rational, b: Rational, c: Rational) {
-  claim a.plus(b).plus(c).equals(a.plus(b.plus(c)))
-  claim a.plus(b).plus(c).equals(a.plus(c).plus(b))
-
-  as_integers([a, b, c], [], [])
-}
-
 pub proof fn sums_join(a: [Rational], b: [Rational]) {
   decreases b.size
   claim sum_of(a + b) == sum_of(a).plus(sum_of(b))

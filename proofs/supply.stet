@@ -259,6 +259,23 @@ internal proof fn Curve.supplies_the_best(self, price: Rational) {
   best_amounts_lie_between(self, price, least, most)
 }
 
+proof fn dearer_buys_more(
+  x: Rational,
+  y: Rational,
+  x_cost: Rational,
+  y_cost: Rational,
+  cheap: Rational,
+  dear: Rational,
+) {
+  require cheap.below(dear), cheap.times(y).minus(y_cost).at_most(cheap.times(x).minus(x_cost))
+  require dear.times(x).minus(x_cost).at_most(dear.times(y).minus(y_cost))
+  claim x.at_most(y)
+
+  prove dear.minus(cheap).times(x).at_most(dear.minus(cheap).times(y)) by {
+    laws.as_integers([x, y, cheap, dear], [x_cost, y_cost], [])
+  }
+}
+
 internal proof fn Curve.supply_never_falls(self, cheap: Rational, dear: Rational) {
   require cheap.below(dear)
   claim @supplied(cheap, true).at_most(@supplied(dear, false))
@@ -266,5 +283,5 @@ internal proof fn Curve.supply_never_falls(self, cheap: Rational, dear: Rational
   (x, y) = (@supplied(cheap, true), @supplied(dear, false))
   supplied_is_supply_end(self, cheap, true)
   supplied_is_supply_end(self, dear, false)
-  laws.dearer_buys_more(x, y, @cost(x), @cost(y), cheap, dear)
+  dearer_buys_more(x, y, @cost(x), @cost(y), cheap, dear)
 }
