@@ -1,4 +1,4 @@
-// Why a curve's cost is that of any piece that covers the amount.
+// How a curve's range and costs follow from its pieces.
 
 part of curve
 
@@ -38,6 +38,14 @@ proof fn cost_in_piece(curve: Curve, index: Int, x: Rational) {
   }
 
   pieces_agree(curve.pieces, piece_at(curve.pieces, x), index, x)
+}
+
+// A curve allows more than one amount just if its pieces have width.
+proof fn width_of_range(curve: Curve) {
+  claim curve.low().at_most(curve.high())
+  claim is_one_amount(curve.pieces) == (curve.low() == curve.high())
+
+  cost_in_piece(curve, 0, curve.pieces[0].end.value())
 }
 
 spec fn is_part_of(piece: Piece, whole: Piece) -> Bool {

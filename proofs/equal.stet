@@ -11,14 +11,6 @@ proof fn same_costs_have_same_range(a: Curve, b: Curve) {
   prove a.allows(a.high()) and b.allows(b.high())
 }
 
-// A curve allows more than one amount just if its pieces have width.
-proof fn width_of_range(curve: Curve) {
-  claim curve.low().at_most(curve.high())
-  claim is_one_amount(curve.pieces) == (curve.low() == curve.high())
-
-  cost_in_piece(curve, 0, curve.pieces[0].end.value())
-}
-
 proof fn overlapping_pieces_share_formula(a: Curve, b: Curve, i: Int, j: Int) {
   require a.matches(b), 0 <= i < a.pieces.size, 0 <= j < b.pieces.size
 
