@@ -129,6 +129,8 @@ pub fn Pool.split_in_steps(self, total: Fraction, step: Fraction) -> StepSplit f
   // With neither price, no source has a choice, and any price will do.
   price = last_price else next_price else guess
   proof supply_is_within_reach(@sources, price.value(), size)
+
+  // At that price, the sources would together choose just the count that's needed.
   prove clears_in_steps(@sources, steps, price.value(), size)
   counts = share_out_steps(StepSupply.at(price, @sources, step), count)
   shares = counts.map(taken => amount_of(taken, step))

@@ -21,15 +21,9 @@ pub proof fn order_is_transitive(a: Rational, b: Rational, c: Rational) {
 
 pub proof fn adding_zero_changes_nothing(a: Rational) {
   claim zero().plus(a).equals(a) and a.plus(zero()).equals(a)
-
-  as_integers([a], [], [])
 }
 
-pub proof fn minus_itself_is_zero(a: Rational) {
-  claim a.minus(a).equals(zero())
-
-  as_integers([a], [], [])
-}
+pub proof fn minus_itself_is_zero(a: Rational) { claim a.minus(a).equals(zero()) }
 
 pub proof fn minus_adds_the_opposite(a: Rational, b: Rational) {
   claim a.minus(b).equals(a.plus(zero().minus(b)))
@@ -108,8 +102,6 @@ pub proof fn sign_of_gap(a: Rational, b: Rational) {
 
 pub proof fn times_zero_is_zero(a: Rational) {
   claim a.times(zero()).equals(zero()) and zero().times(a).equals(zero())
-
-  as_integers([a], [], [])
 }
 
 pub proof fn products_distribute(a: Rational, b: Rational, c: Rational) {

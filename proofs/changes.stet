@@ -246,7 +246,6 @@ proof fn one_more_source(before: [SupplyChange], own: [SupplyChange], sources: [
         == lowest(sources).plus(added(before + own, price, takes_ties))
     } by {
       last_source_adds(sources, source => source.supplied(price, takes_ties))
-      unfold last.supplied(price, takes_ties)
       added_joins(before, own, price, takes_ties)
       laws.sums_regroup(
         lowest(rest),

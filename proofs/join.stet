@@ -45,7 +45,6 @@ proof fn joining_keeps_costs(joined: Curve, pieces: [Piece], left: Curve, right:
     if right.allows(x) { joined.cost(x) == right.cost(x) }
   } by {
     piece_at_covers(right.pieces, x)
-    prove joined.agrees_with(pieces[left.pieces.size + piece_at(right.pieces, x)], x)
   }
 }
 

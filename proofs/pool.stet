@@ -78,7 +78,6 @@ proof fn part_reaches_total(least: Rational, most: Rational, total: Rational, pa
   laws.sign_of_gap(least, total)
   laws.subtracting_keeps_order(least, total, most)
   laws.difference_adds_back(total, least)
-  laws.times_zero_is_zero(most.minus(least))
   laws.takes_part_of_any(part, most.minus(least))
 }
 
@@ -89,10 +88,11 @@ proof fn part_way_is_between(low: Rational, high: Rational, part: Rational) {
   width = high.minus(low)
   laws.takes_part_of_any(part, width)
   laws.adding_zero_changes_nothing(low)
+
+  // The part that's added is at least nothing, and at most the whole width.
   laws.adding_keeps_order(low, zero(), part.times(width))
   laws.adding_keeps_order(low, part.times(width), width)
   laws.difference_adds_back(high, low)
-  laws.sign_of_gap(low, high)
 }
 
 proof fn equal_parts_add_up(
@@ -113,8 +113,6 @@ proof fn equal_parts_add_up(
 
   if count == 0 {
     laws.times_zero_is_zero(part)
-    laws.adding_zero_changes_nothing(zero())
-    laws.minus_itself_is_zero(zero())
   } else {
     equal_parts_add_up(lows, highs, shares, part, count - 1)
     (least, most) = (sum_of_first(count - 1, lows), sum_of_first(count - 1, highs))

@@ -147,7 +147,6 @@ proof fn profits_are_limited(
 
   if end == 0 {
     laws.times_zero_is_zero(price)
-    laws.minus_itself_is_zero(zero())
   } else {
     last = end - 1
     profits_are_limited(sources, last, shares, price, step)

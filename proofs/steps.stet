@@ -171,7 +171,6 @@ proof fn step_sides_with_end(
   step_breaks_even(curve, count, step, price)
   slope_sides_with_end(curve, price, takes_ties, end, x)
   slope_sides_with_end(curve, price, takes_ties, end, y)
-  prove beats(curve, price, takes_ties, end, x) and beats(curve, price, takes_ties, end, y)
 }
 
 proof fn steps_stop_near(

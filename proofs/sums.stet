@@ -105,7 +105,6 @@ pub proof fn rates_add_up(
 
   if count == 0 {
     times_zero_is_zero(step)
-    adding_zero_changes_nothing(zero())
   } else {
     last = count - 1
     rates_add_up(before, rates, after, step, last)
