@@ -1,5 +1,5 @@
 #!/bin/sh
-# Runs README's example, and checks that each print gives what its comment says.
+# Runs each of README's examples, and checks that each print gives what its comment says.
 
 set -e
 mkdir -p tmp
@@ -7,8 +7,14 @@ folder=$(mktemp -d tmp/readme.XXXXXX)
 trap 'rm -r "$folder"' EXIT
 
 # Inside the package's own folder, it's imported without a scope.
-sed -n '/^```stet$/,/^```$/p' README.md | sed '/^```/d; s|energy/loadshare|loadshare|' \
-  > "$folder/main.stet"
-sed -n 's|.*Console\.print.*  // ||p' "$folder/main.stet" > "$folder/expected"
-stet run "$folder/main.stet" > "$folder/printed"
-diff "$folder/expected" "$folder/printed"
+sed 's|energy/loadshare|loadshare|' README.md | awk -v folder="$folder" '
+  /^```$/ { file = "" }
+  file { print > file }
+  /^```stet$/ { file = folder "/example_" (++count) ".stet" }
+'
+
+for example in "$folder"/example_*.stet; do
+  sed -n 's|.*Console\.print.*  // ||p' "$example" > "$folder/expected"
+  stet run "$example" > "$folder/printed"
+  diff "$folder/expected" "$folder/printed"
+done

@@ -1,4 +1,4 @@
-import loadshare { Curve, Fraction, Piece, Pool }
+import loadshare { Curve, Fraction, Piece, Pool, Range }
 import random
 import ./sketch { PoolSketch, Sketch, amounts_in }
 import ./sources { engine, grid }
@@ -23,6 +23,10 @@ test "quadratic pieces share the load until one is full" {
 
 test "a pool of nothing meets only a total of 0" {
   expect Pool([]).curve() == Curve.fixed("0", "0")
+}
+
+test "a pooled curve supplies what its sources do together" {
+  expect Pool([engine(), grid()]).curve().supply_at("5") == Range { low: "90", high: "90" }
 }
 
 test "pools in different orders aren't equal, but their curves are" {
