@@ -21,7 +21,8 @@ None.
 - Amounts, costs and prices may be negative, as for a battery that charges.
 - A gap or an overlap is refused where the earlier piece ends, and a piece that bends down at its own start.
 - If a piece has several faults, the first of these is given: a gap or an overlap, a jump in cost, a slope that falls at the join, an end that isn't above its start, and a bend downward. An offer whose amount and price both fall is refused as out of order.
-- A pool of no sources meets only a total of 0, at no cost.
+- A pool of no sources meets only a total of 0, at no cost. Two pools are `==` only if they list the same sources in the same order.
+- A number's text may leave out the digits on one side of its point, as in ".5", and either side of a ratio may have a sign.
 - Text with an exponent beyond 5,000 either way isn't read as a number, since a few characters could otherwise fill the memory. Written digits have no limit, and a million take about 6 s to read.
 - `to_fixed` rounds a tie to the even digit.
 - Pooling and splitting 100,000 straight sources made from float points takes under 10 s and 1 GB, freely or in steps, even if each is charged or cut short. Only `pool.curve()` may be slow and large for such a fleet, so no other call may need it.
